@@ -1,0 +1,96 @@
+// What the follower really does. It rides the cam until the cam would have to pull, flies on its
+// spring alone, and lands without bouncing. Distances are in micrometers, and time is in turns.
+import ./cams { Motion, steps_a_turn }
+import ./contact { Rpm, Stiffness, follower_kilograms, preload_squeeze, would_have_to_pull }
+
+// A landing changes the follower's velocity at once, so the page flags it as an impact.
+pub type Follower = riding | flying(Flight) | landing
+pub data Flight { height: F64, velocity: F64 }
+
+// A lift is rounded to a micrometer, which could make a flight that has only just begun look as if
+// it were inside the cam.
+const rounding_allowance = 1.0
+
+const most_turns_to_settle = 8
+
+// Where the follower is at each step of a turn. A flight can run on into the next turn, so this is
+// the first turn that ends as it began. Wild bouncing may never repeat, and then it's the last
+// tried.
+pub fn journey(turn: [Motion], rpm: Rpm, spring: Stiffness) -> List<Follower> {
+  claim result.size == turn.size
+  claim leaves_only_when_pulled(result, turn, rpm, spring)
+  claim if not contact.pulls_anywhere(turn, rpm, spring) {
+    every follower in result { follower is :riding }
+  }
+
+  var start = Follower.riding
+  for _ in 1..most_turns_to_settle {
+    (_, end) = one_turn(start, turn, rpm, spring)
+    if end == start { break }
+    start = end
+  }
+
+  one_turn(start, turn, rpm, spring).0
+}
+
+spec fn leaves_only_when_pulled(path: [Follower], turn: [Motion], rpm: Int, spring: Int) -> Bool {
+  every step in 1..path.size {
+    path[step - 1] is :flying(_)
+      or (path[step] is not :riding) == would_have_to_pull(turn[step - 1], rpm, spring)
+  }
+}
+
+// Returns the follower at each step, and at the start of the next turn.
+fn one_turn(
+  start: Follower,
+  turn: [Motion],
+  rpm: Rpm,
+  spring: Stiffness,
+) -> (List<Follower>, Follower) {
+  var path = List<Follower>(), follower = start
+  for step, motion in turn {
+    path.push(follower)
+    follower = follower.advanced(motion, turn[(step + 1) % turn.size].lift, rpm, spring)
+  }
+
+  (path, follower)
+}
+
+fn Follower.advanced(
+  self,
+  motion: Motion,
+  next_lift: Int,
+  rpm: Rpm,
+  spring: Stiffness,
+) -> Follower {
+  claim self is :flying(_) or (result is not :riding) == would_have_to_pull(motion, rpm, spring)
+
+  flight = match self {
+    :flying(under_way) => under_way
+    else => {
+      if not contact.is_lost(motion, rpm, spring) { return :riding }
+      Flight { height: F64(motion.lift), velocity: F64(motion.velocity.before) }
+    }
+  }
+
+  next = flight.after_a_step(rpm, spring)
+  if next.height < F64(next_lift) - rounding_allowance { :landing } else { :flying(next) }
+}
+
+// A mass on a spring swings about the spring's free length. This is the exact solution, so no error
+// builds up over a long flight.
+fn Flight.after_a_step(self, rpm: Rpm, spring: Stiffness) -> Flight {
+  radians_a_second = (F64(spring) * 1000.0 / F64(follower_kilograms)).sqrt()
+  radians_a_turn = radians_a_second * 60.0 / F64(rpm)
+  swing = radians_a_turn / F64(steps_a_turn)
+  squeeze = @height + F64(preload_squeeze)
+  Flight {
+    height: squeeze * swing.cos() + @velocity / radians_a_turn * swing.sin() - F64(preload_squeeze),
+    velocity: @velocity * swing.cos() - squeeze * radians_a_turn * swing.sin(),
+  }
+}
+
+// How far the follower is above a cam that's at this lift.
+pub fn Follower.gap(self, lift: Int) -> F64 {
+  if self is :flying(flight) { max(flight.height - F64(lift), 0.0) } else { 0.0 }
+}
