@@ -1,0 +1,59 @@
+// Turning a figure's cam, pausing it, and stepping through a turn by hand.
+import icons { Icon }
+import ../rules/cams { steps_a_degree, steps_a_turn }
+
+// A jump at real speed is over between two frames.
+pub const slow_motion = 15
+
+// `rpm` is the machine's speed, which is shown in slow motion.
+pub helper shaft(rpm: Int, first_degree: Int = 0) {
+  var position = F64(first_degree * steps_a_degree)
+  pub var is_turning = not Window.matches_media("(prefers-reduced-motion: reduce)")
+  pub live step = @position.floor().to_int_clamped(0, steps_a_turn - 1)
+
+  task spin {
+    run while @is_turning
+
+    var last_frame = await Window.next_frame()
+    loop {
+      now = await Window.next_frame()
+
+      // A hidden tab gets no frames, so the gap is limited.
+      minutes = min(now - last_frame, 100.0) / 60_000.0
+      last_frame = now
+      turns = minutes * F64(rpm) / F64(slow_motion)
+      @position = (@position + turns * F64(steps_a_turn)).floor_mod(F64(steps_a_turn))
+    }
+  }
+
+  pub fn toggle() { @is_turning = not @is_turning }
+
+  pub fn stop_at(degrees: Int) {
+    @is_turning = false
+    @position = F64(degrees * steps_a_degree)
+  }
+}
+
+pub view Playback(turning: shaft) {
+  degrees = turning.step / steps_a_degree
+
+  <div class="playback">
+    <button
+      class="icon"
+      aria-label={if turning.is_turning { "Pause" } else { "Play" }}
+      on.click={turning.toggle()}
+    >
+      if turning.is_turning { <Icon name={icons.pause}/> } else { <Icon name={icons.play}/> }
+    </button>
+    <input
+      type="range"
+      aria-label="Cam angle"
+      min="0"
+      max="359"
+      value={degrees}
+      on.focus={turning.stop_at(degrees)}
+      on.input={turning.stop_at(value)}
+    />
+    <span class="angle">"{degrees}°"</span>
+  </div>
+}

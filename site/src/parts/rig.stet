@@ -1,0 +1,76 @@
+// The cam, its follower and its spring, at one step of a turn.
+import ../drawing/outline { base_radius }
+import ../rules/machines { Machine }
+import ../rules/timing { Phase }
+
+const frame_y = -122.0
+
+// The spring would be squeezed flat above this many millimeters, so the picture stops there.
+const highest_drawn = 50.0
+
+// An impact takes no time, so its flash is kept for this many steps to be seen at all.
+const flash_steps = 36
+
+pub view Rig(machine: Machine, step: Int) {
+  live tip_y = -base_radius - min(machine.follower_height(step) / 1000.0, highest_drawn)
+  live edge_y = -base_radius - F64(machine.turn[step].lift) / 1000.0
+
+  <svg class="rig" viewBox="-76 -136 152 204" role="img" aria-label="The cam and its follower">
+    <g class="wheel" transform="rotate({-outline.degrees_at(step)})"><Wheel machine={machine}/></g>
+    <g class="follower" transform="translate(0 {@tip_y.round_to(2)})">
+      <path d="M0,0L-3,-8V-100H3V-8Z"/>
+      <rect x="-13" y="-16" width="26" height="3.5" rx="1"/>
+    </g>
+    <path
+      class="spring"
+      d={outline.coil(@tip_y - 17.0, frame_y + 1.0)}
+      stroke-width={0.6 * F64(machine.spring).sqrt()}
+    />
+    <path class="frame" d="M-38,{frame_y}h34v-14h-34ZM4,{frame_y}h34v-14h-34Z"/>
+    if steps_since_impact(machine, step) is some(age) {
+      <path
+        class="flash"
+        d={outline.starburst(11.0)}
+        transform="translate(0 {@edge_y})"
+        opacity={1.0 - F64(age) / F64(flash_steps)}
+      />
+    }
+    if machine.gap(step) >= 100.0 {
+      <path class="gap" d="M0,{@edge_y}V{@tip_y}h16"/>
+      <text class="gap-size" x="18" y={@tip_y - 1.0}>
+        "{(machine.gap(step) / 1000.0).to_fixed(1)} mm of air"
+      </text>
+    }
+  </svg>
+}
+
+fn steps_since_impact(machine: Machine, step: Int) -> Int? {
+  for age in 0..flash_steps {
+    if machine.is_struck((step - age).floor_mod(machine.turn.size)) { return age }
+  }
+
+  none
+}
+
+// This is a view of its own so that it isn't worked out again at every frame.
+view Wheel(machine: Machine) {
+  timing = machine.cam.timing
+
+  <path class="cam" d={outline.whole(machine.turn)}/>
+  for phase in Phase.all {
+    <path
+      class="band phase-{phase.name}"
+      d={outline.arc(25.0, timing.start(phase), timing.end(phase))}
+    />
+  }
+  <Hub/>
+  for span in machine.lost key span.first {
+    <path class="lost" d={outline.edge(machine.turn, span)}/>
+  }
+}
+
+pub view Hub() {
+  <circle class="base-circle" r={base_radius}/>
+  <circle class="hub" r="15"/>
+  <path class="bore" d="M-2.2,-7.7V-10.5H2.2V-7.7A8,8 0 1 1 -2.2,-7.7Z"/>
+}
