@@ -42,6 +42,12 @@ main > section { margin-top: 5rem }
   font-variant-numeric: tabular-nums;
 }
 
+/* A bench has the cam on the left and its charts on the right. Its other rows span both. */
+.bench { display: grid; grid-template-columns: minmax(0, 4fr) minmax(0, 7fr); gap: 1.1rem 1.5rem; align-items: center }
+.bench > * { grid-column: 1 / -1 }
+.bench > .bench-machine { grid-column: 1; display: grid; gap: 0.5rem }
+.bench > .bench-charts { grid-column: 2; margin-inline: 2.5rem 0.75rem }
+
 .caption { color: var(--faint); font-size: 0.85rem; margin: 0 }
 
 @media (max-width: 50rem) {
@@ -49,4 +55,6 @@ main > section { margin-top: 5rem }
   .prose { font-size: 1.12rem }
   .prose h2 { font-size: 1.7rem }
   .panel { margin-inline: -0.85rem; padding: 1rem }
+  .bench { grid-template-columns: minmax(0, 1fr) }
+  .bench > .bench-charts { grid-column: 1; margin-left: 2rem }
 }

@@ -25,3 +25,22 @@ pub fn points(tab: BrowserTab, selector: Str) -> List<Point> {
     Point { x: try x.to_float(), y: try (try y).to_float() }
   })
 }
+
+// A chart's curve in degrees and the chart's unit, going by where its axis's labels are drawn.
+pub fn curve(tab: BrowserTab, chart: Str, pen: Str = "main") -> List<Point> {
+  frame = tab.bounding_box(css("{chart} svg"))
+  labels = tab.texts(css("{chart} .tick")).filter_map(label => label.to_float())
+  depths = tab.bounding_boxes(css("{chart} .tick"))
+    .map(box => (box.y + box.height / 2.0 - frame.y) / frame.height * 100.0)
+  last = labels.size - 1
+  slope = (labels[last] - labels[0]) / (depths[last] - depths[0])
+  points(tab, "{chart} .line-{pen}")
+    .map(point => Point { x: point.x, y: labels[0] + (point.y - depths[0]) * slope })
+}
+
+// Whether a curve passes within 1% of a value at this angle.
+pub fn passes(line: [Point], degrees: F64, value: F64) -> Bool {
+  line.any(
+    point => point.x == degrees and (point.y - value).abs() <= max(value.abs() / 100.0, 0.05)
+  )
+}

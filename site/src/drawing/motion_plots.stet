@@ -1,0 +1,90 @@
+// The charts of the motion that a cam asks for, each with the ghost of an earlier cam.
+import ../rules/cams { Motion, Sides }
+import ./outline { Point, degrees_at }
+import ./plots { Impact, Pen, Plot, Scale, Trace }
+import ./units
+
+pub fn lift(turn: [Motion], earlier: [Motion]) -> Plot {
+  Plot {
+    name: "lift",
+    title: "Lift",
+    unit: "mm",
+    summary: "always 20 mm",
+    least_scale: Scale { low: -2.0, high: 24.0 },
+    traces: [lift_trace(:ghost, earlier), lift_trace(:main, turn)],
+  }
+}
+
+pub fn speed(turn: [Motion], earlier: [Motion], rpm: Int) -> Plot {
+  Plot {
+    name: "speed",
+    title: "Speed",
+    unit: "mm/s",
+    summary: "peak {units.millimeters_a_second(cams.peak_velocity(turn), rpm).to_fixed(0)} mm/s",
+    least_scale: Scale { low: -280.0, high: 280.0 },
+    traces: [speed_trace(:ghost, earlier, rpm), speed_trace(:main, turn, rpm)],
+  }
+}
+
+pub fn acceleration(turn: [Motion], earlier: [Motion], rpm: Int) -> Plot {
+  Plot {
+    name: "acceleration",
+    title: "Acceleration",
+    unit: "m/s²",
+    summary: match cams.peak_acceleration(turn) {
+      :finite(peak) => "peak {units.meters_a_second_squared(peak, rpm).to_fixed(2)} m/s²"
+      :impact => "impact: no finite peak"
+    },
+    least_scale: Scale { low: -4.6, high: 4.6 },
+    traces: [acceleration_trace(:ghost, earlier, rpm), acceleration_trace(:main, turn, rpm)],
+    impacts: corners(turn),
+  }
+}
+
+pub fn lift_trace(pen: Pen, turn: [Motion]) -> Trace {
+  trace(
+    pen,
+    turn.size,
+    step => Sides { before: turn[step].lift, after: turn[step].lift },
+    units.millimeters,
+  )
+}
+
+fn speed_trace(pen: Pen, turn: [Motion], rpm: Int) -> Trace {
+  trace(
+    pen,
+    turn.size,
+    step => turn[step].velocity,
+    value => units.millimeters_a_second(value, rpm),
+  )
+}
+
+fn acceleration_trace(pen: Pen, turn: [Motion], rpm: Int) -> Trace {
+  trace(
+    pen,
+    turn.size,
+    step => if turn[step].acceleration is :finite(sides) { sides } else { none },
+    value => units.meters_a_second_squared(value, rpm),
+  )
+}
+
+// Plots both sides of each step, so that an abrupt change is drawn as a vertical line.
+pub fn trace(pen: Pen, steps: Int, sides_at: fn(Int) -> Sides?, to_unit: fn(Int) -> F64) -> Trace {
+  var points = List<Point?>()
+  for step in 0..steps {
+    sides = sides_at(step)
+    points.push(sides.map(both => Point { x: degrees_at(step), y: to_unit(both.before) }))
+    points.push(sides.map(both => Point { x: degrees_at(step), y: to_unit(both.after) }))
+  }
+
+  Trace(pen, points)
+}
+
+fn corners(turn: [Motion]) -> List<Impact> {
+  var found = List<Impact>()
+  for step, motion in turn {
+    if motion.acceleration is :impact(direction) { found.push(Impact { step, direction }) }
+  }
+
+  found
+}

@@ -1,0 +1,93 @@
+// What a chart shows. A point's x is the cam's angle in degrees, and its y is in the chart's unit.
+import ../rules/cams { Direction }
+import ./outline { Point }
+
+pub data Plot {
+  name: Literal,
+  title: Text,
+  unit: Text,
+  summary: Text,
+  // The axis covers at least this much, so that a curve is seen to grow and shrink.
+  least_scale: Scale,
+  traces: List<Trace>,
+  impacts: List<Impact> = [],
+}
+
+// A ghost is an earlier design, for comparison.
+pub type Pen = ghost | main
+
+// A curve that may have breaks in it.
+pub data Trace { key pen: Pen, strokes: List<List<Point>> }
+
+pub data Impact { key step: Int, direction: Direction }
+
+// Joins up the points, and leaves a break at each none.
+pub fn Trace.new(pen: Pen, points: [Point?]) -> Trace {
+  var strokes: List<List<Point>> = [[]]
+  for entry in points {
+    if entry is some(point) {
+      edit stroke = strokes[strokes.size - 1]
+      if stroke.last() != point { stroke.push(point) }
+    } else {
+      strokes.push([])
+    }
+  }
+
+  Trace { pen, strokes: strokes.filter(stroke => not stroke.is_empty()) }
+}
+
+pub fn Trace.line(self, scale: Scale) -> Text {
+  @strokes.map(stroke => outline.line_through(stroke.map(point => scale.place(point)))).join("")
+}
+
+// The area between the curve and zero.
+pub fn Trace.area(self, scale: Scale) -> Text {
+  grounded = @strokes.map(stroke => {
+    var closed: List<Point> = [Point { x: stroke[0].x, y: 0.0 }]
+    closed.extend(stroke)
+    closed.push(Point { x: stroke[stroke.size - 1].x, y: 0.0 })
+    closed
+  })
+
+  Trace { pen: @pen, strokes: grounded }.line(scale)
+}
+
+pub data Scale { low: F64, high: F64 }
+
+const headroom = 1.1
+
+pub fn Plot.scale(self) -> Scale {
+  var low = @least_scale.low, high = @least_scale.high
+  for stroke in @traces.flat_map(trace => trace.strokes) {
+    for point in stroke {
+      low = min(low, point.y * headroom)
+      high = max(high, point.y * headroom)
+    }
+  }
+
+  Scale { low, high }
+}
+
+// How far down the chart a value is, from 0 to 100.
+pub fn Scale.depth(self, value: F64) -> F64 { (@high - value) / (@high - @low) * 100.0 }
+
+fn Scale.place(self, point: Point) -> Point { Point { x: point.x, y: @depth(point.y) } }
+
+// A few round numbers to label the axis with.
+pub fn Scale.ticks(self) -> List<Int> {
+  gap = round_number_from((@high - @low) / 5.0)
+  first = (@low / F64(gap)).ceil().to_int_clamped()
+  last = (@high / F64(gap)).floor().to_int_clamped()
+  List.filled_by(last - first + 1, i => (first + i) * gap)
+}
+
+fn round_number_from(least: F64) -> Int {
+  var power = 1
+  loop {
+    for digit in [1, 2, 5] {
+      if F64(digit * power) >= least { return digit * power }
+    }
+
+    power *= 10
+  }
+}

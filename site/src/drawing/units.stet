@@ -1,0 +1,12 @@
+// From the rules' micrometers and turns to the units that a designer reads.
+
+pub fn millimeters(lift: Int) -> F64 { F64(lift) / 1000.0 }
+
+pub fn millimeters_a_second(velocity: Int, rpm: Int) -> F64 { F64(velocity * rpm) / 60_000.0 }
+
+pub fn meters_a_second_squared(acceleration: Int, rpm: Int) -> F64 {
+  F64(acceleration * rpm * rpm) / 3600.0 / 1e6
+}
+
+expect millimeters_a_second(160_000, 300) == 800.0
+expect meters_a_second_squared(1_280_000, 375) == 50.0

@@ -1,0 +1,38 @@
+.charts { position: relative; font-size: 0.8rem; color: var(--faint) }
+.phase-bar { display: flex; height: 1.75rem; border-radius: 0.3rem; overflow: hidden }
+.phase-bar div { container-type: inline-size; display: grid; place-items: center; background: var(--phase); color: var(--well); font-weight: 600 }
+@container (max-width: 3rem) { .phase-bar span { display: none } }
+
+.heading { display: flex; justify-content: space-between; gap: 0.5rem; margin: 0.8rem 0 0.35rem; white-space: nowrap }
+.heading b { color: var(--chalk); font-size: 0.95rem }
+.summary { color: var(--chalk); font-size: 0.95rem }
+.alarming { color: var(--impact) }
+.paper { position: relative; height: var(--chart-height, 7rem); background: var(--well) }
+.tick { position: absolute; right: calc(100% + 0.5rem); transform: translateY(-50%); font-size: 0.72rem }
+.angles { position: relative; height: 1.5rem }
+.angles span { position: absolute; top: 0.3rem; transform: translateX(-50%) }
+.playhead { position: absolute; top: 1.75rem; bottom: 1.5rem; border-left: 1px solid var(--follower); opacity: 0.55; pointer-events: none }
+
+svg { display: block; width: 100%; height: 100% }
+path { fill: none; vector-effect: non-scaling-stroke; stroke-linejoin: round }
+.wash { fill: var(--phase); opacity: 0.09 }
+.grid { stroke: var(--rule); stroke-width: 0.6 }
+.zero { stroke: var(--faint) }
+.line-main { stroke: var(--chalk); stroke-width: 2 }
+.area-main { fill: var(--chalk); opacity: 0.1 }
+.line-ghost { stroke: var(--faint); stroke-width: 1.2; stroke-dasharray: 4 4 }
+
+.impact { position: absolute; width: 2px; margin-left: -1px; background: var(--impact); color: var(--impact) }
+.impact::before { content: ""; position: absolute; left: -5px; border: 6px solid transparent }
+.impact span { position: absolute; left: 9px; font-size: 0.7rem; font-weight: 600 }
+.impact .before { left: auto; right: 9px }
+.impact-upward, .impact-upward span { top: 0 }
+.impact-downward, .impact-downward span { bottom: 0 }
+.impact-upward::before { top: -10px; border-bottom: 10px solid var(--impact) }
+.impact-downward::before { bottom: -10px; border-top: 10px solid var(--impact) }
+
+@media (max-width: 50rem) {
+  .paper { height: calc(var(--chart-height, 7rem) * 0.68) }
+  .heading { margin-left: -2rem }
+  .heading b, .summary { font-size: 0.82rem }
+}
