@@ -32,6 +32,9 @@ main > section { margin-top: 5rem }
 .prose { max-width: 41rem; margin-inline: auto; font: 1.22rem/1.55 var(--font-heading) }
 .prose p { margin: 0 0 1em }
 .prose h2 { font-size: 2.1rem; line-height: 1.15; margin: 0 0 0.6em }
+.prose mark { padding: 0 0.25em; border-radius: 0.2em; color: var(--well) }
+.impact-word { background: var(--impact) }
+.prose .finding { padding: 0.2em 0 0.2em 0.9em; border-left: 4px solid var(--follower); font-style: italic }
 
 .panel {
   margin: 2rem 0;
@@ -41,6 +44,9 @@ main > section { margin-top: 5rem }
   color: var(--chalk);
   font-variant-numeric: tabular-nums;
 }
+
+:where(.panel button:not(.primary, .ghost, .link, th *)) { background: var(--well); border-color: var(--rule) }
+:where(.panel button:not(.primary, .link, th *, :disabled):hover) { background: var(--rule) }
 
 /* A bench has the cam on the left and its charts on the right. Its other rows span both. */
 .bench { display: grid; grid-template-columns: minmax(0, 4fr) minmax(0, 7fr); gap: 1.1rem 1.5rem; align-items: center }

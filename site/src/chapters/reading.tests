@@ -13,6 +13,8 @@ pub fn open_still() -> BrowserTab {
 // Several chapters have a control with the same label.
 pub fn control(chapter: Str, label: Str) -> Text { css("#{chapter} [aria-label='{label}']") }
 
+pub fn button(chapter: Str, label: Str) -> Text { css("#{chapter} button", text: label) }
+
 pub fn attribute(tab: BrowserTab, selector: Str, name: Str) -> Text {
   tab.attribute(css(selector), name) else panic("there's no such attribute")
 }

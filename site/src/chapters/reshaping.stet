@@ -2,6 +2,7 @@
 import ../design
 import ../drawing/motion_plots
 import ../parts/chart { Charts }
+import ../parts/controls { LawPicker, TimingSliders }
 import ../parts/playback { Playback, shaft }
 import ../rules/cams { Cam }
 import ../rules/timing
@@ -29,6 +30,16 @@ pub view Reshaping() {
       </p>
     </div>
     <figure class="panel dark bench">
+      <div class="row">
+        <LawPicker chosen={design.cam.law} on.pick={design.choose_law(value)}/>
+        <button
+          class="ghost end"
+          disabled={design.cam.timing == timing.usual}
+          on.click={design.retime(timing.usual)}
+        >
+          "Reset the timing"
+        </button>
+      </div>
       <div class="bench-machine">
         <Playback turning={@turning}/>
       </div>
@@ -38,6 +49,32 @@ pub view Reshaping() {
           "At one turn a second. The dashed curves are the timing that you started with."
         </p>
       </div>
+      <TimingSliders shares={design.cam.timing} on.retime={design.retime(value)}/>
     </figure>
+    <div class="prose">
+      <p class="finding" role="status">{finding(design.cam)}</p>
+      <p>
+        "Half the angle means twice the speed, reached in half the time. That's "
+        <b>"four times"</b>
+        " the acceleration, from an outline that still feels smooth under your thumb."
+      </p>
+      <p>
+        "Try the straight ramp too. Its acceleration looks like a restful zero, until you notice the "
+        "arrows. At each corner the speed changes in no time at all. No number is big enough for "
+        "that, so the chart gives none. It's an " <mark class="impact-word">"impact"</mark> "."
+      </p>
+    </div>
   </section>
+}
+
+fn finding(cam: Cam) -> Text {
+  rise = cam.timing.rise
+  if cam.law == :ramp {
+    return "A ramp has impacts at {rise}°, and at any other angle you give it."
+  }
+
+  if rise == timing.usual.rise { return "Your rise takes {rise}°. See what happens at 45°." }
+  ratio = F64(timing.usual.rise) / F64(rise)
+  (speed, acceleration) = (ratio.round_to(2), (ratio * ratio).round_to(2))
+  "Your {rise}° rise has {speed}× the speed of a 90° one, and {acceleration}× the acceleration."
 }

@@ -1,5 +1,5 @@
-import test_tabs { css }
-import ./reading { curve, open_still, passes }
+import test_tabs { BrowserTab, css }
+import ./reading { attribute, button, control, curve, open_still, passes }
 
 with test_tabs
 
@@ -14,4 +14,58 @@ test "the charts show the first cam's lift, speed and acceleration" {
   expect passes(speed, 45.0, 160.0) and passes(speed, 210.0, -120.0)
   acceleration = curve(tab, "#reshaping .chart-acceleration")
   expect passes(acceleration, 22.5, 2.01) and passes(acceleration, 180.0, -1.13)
+}
+
+fn shares(tab: BrowserTab) -> List<Text> { tab.texts(css("#reshaping .timing b")) }
+
+test "halving the rise doubles the speed and quadruples the acceleration, until it's reset" {
+  tab = open_still()
+  tab.type(control("reshaping", "Rise"), "45")
+  expect shares(tab) == ["45°", "60°", "120°", "135°"]
+  expect passes(curve(tab, "#reshaping .chart-speed"), 22.5, 320.0)
+  expect passes(curve(tab, "#reshaping .chart-speed", pen: "ghost"), 45.0, 160.0)
+  expect passes(curve(tab, "#reshaping .chart-acceleration"), 11.0, 8.04)
+  expect tab.texts(css("#reshaping .finding"))
+    == ["Your 45° rise has 2× the speed of a 90° one, and 4× the acceleration."]
+
+  tab.click("Reset the timing")
+  expect shares(tab) == ["90°", "60°", "120°", "90°"]
+  tab.type(control("reshaping", "Hold"), "0")
+  expect shares(tab) == ["90°", "0°", "120°", "150°"]
+}
+
+test "a slide that goes too far and comes back leaves the other phases as they were" {
+  tab = open_still()
+  rise = control("reshaping", "Rise")
+  box = tab.bounding_box(rise)
+  tab.point_at(rise, box.width - 2.0, box.height / 2.0)
+  tab.pointer_down()
+  expect shares(tab) == ["330°", "0°", "30°", "0°"]
+  tab.point_at(rise, 1.0, box.height / 2.0)
+  tab.pointer_up()
+  expect shares(tab) == ["30°", "60°", "120°", "150°"]
+}
+
+test "a ramp's corners are flagged as impacts, and given no acceleration" {
+  tab = open_still()
+  expect tab.count(css("#reshaping .impact")) == 0
+  tab.click(css(".law-ramp"))
+  chart = "#reshaping .chart-acceleration"
+  expect tab.texts(css("{chart} .summary")) == ["impact: no finite peak"]
+  expect tab.count(css("{chart} .impact")) == 4
+
+  line = curve(tab, chart)
+  frame = tab.bounding_box(css("{chart} svg"))
+  for (degrees, direction) in [
+    (0, "upward"), (90, "downward"), (150, "downward"), (270, "upward"),
+  ] {
+    expect not line.any(point => point.x == F64(degrees))
+    arrow = tab.bounding_box(css("{chart} .impact-{direction}[aria-label='Impact at {degrees}°']"))
+    expect ((arrow.x + 1.0 - frame.x) / frame.width * 360.0).is_near(F64(degrees), 0.5)
+  }
+
+  tab.click(button("reshaping", "Parabolic"))
+  expect tab.count(css("#reshaping .impact")) == 0
+  expect tab.texts(css("{chart} .summary")) == ["peak 1.28 m/s²"]
+  expect tab.is_checked(control("laws", "Parabolic"))
 }

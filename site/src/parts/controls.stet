@@ -1,0 +1,62 @@
+// The sliders and buttons that set up a machine.
+import ../rules/laws { Law }
+import ../rules/timing { Phase, Timing }
+
+pub view Slider(label: Str, number: Int, unit: Str, on.slide: Int, ...input) {
+  <label class="slider">
+    <span>{label}</span>
+    <b>"{number}{unit}"</b>
+    <input
+      type="range"
+      aria-label={label}
+      aria-valuetext="{number}{unit}"
+      ...
+      value={number}
+      on.input={on.slide(value)}
+    />
+  </label>
+}
+
+pub view LawPicker(chosen: Law, on.pick: Law) {
+  <div class="law-picker" role="group" aria-label="Motion law">
+    for law in Law.all {
+      <button aria-pressed={law == chosen} on.click={on.pick(law)}>{law.label}</button>
+    }
+  </div>
+}
+
+pub view TimingSliders(shares: Timing, on.retime: Timing) {
+  // A slide is measured from where it began, so a phase that it squeezes on the way springs back.
+  var before_slide: Timing? = none
+
+  fn slide(phase: Phase, degrees: Int) {
+    start = @before_slide else shares
+    @before_slide = start
+    on.retime(start.resized(phase, degrees))
+  }
+
+  <div
+    class="timing"
+    on.change={@before_slide = none}
+    on.pointerup={@before_slide = none}
+    on.pointercancel={@before_slide = none}
+  >
+    for phase in timing.adjustable {
+      <div class="phase-{phase.name}">
+        <Slider
+          label={phase.label}
+          number={shares.degrees(phase)}
+          unit="°"
+          min={phase.shortest()}
+          max={phase.longest()}
+          on.slide={slide(phase, value)}
+        />
+      </div>
+    }
+    <div class="slider phase-rest">
+      <span>"Rest"</span>
+      <b>"{shares.rest}°"</b>
+      <small>"What's left of 360°"</small>
+    </div>
+  </div>
+}
