@@ -1,7 +1,8 @@
 // The cam beside its charts, with its timing to change.
 import ../design
 import ../drawing/motion_plots
-import ../parts/chart { Charts }
+import ../parts/chart { AdjustableCharts }
+import ../parts/dial { Dial }
 import ../parts/controls { LawPicker, TimingSliders }
 import ../parts/playback { Playback, shaft }
 import ../rules/cams { Cam }
@@ -28,6 +29,12 @@ pub view Reshaping() {
         "the next pack moves in. Those four share 360°, and everyone wants more of them. The rise is "
         "usually what gets squeezed."
       </p>
+      <p>
+        "Drag the "
+        <mark class="rise-word">"big green knob"</mark>
+        ", on the cam or above the charts. "
+        "The outline grows no new corners. But watch the bottom chart."
+      </p>
     </div>
     <figure class="panel dark bench">
       <div class="row">
@@ -41,10 +48,22 @@ pub view Reshaping() {
         </button>
       </div>
       <div class="bench-machine">
+        <Dial
+          turn={@turn}
+          earlier={@first_turn}
+          shares={design.cam.timing}
+          step={@turning.step}
+          on.retime={design.retime(value)}
+        />
         <Playback turning={@turning}/>
       </div>
       <div class="bench-charts">
-        <Charts plots={@plots} shares={design.cam.timing} step={@turning.step}/>
+        <AdjustableCharts
+          plots={@plots}
+          shares={design.cam.timing}
+          step={@turning.step}
+          on.retime={design.retime(value)}
+        />
         <p class="caption">
           "At one turn a second. The dashed curves are the timing that you started with."
         </p>

@@ -2,6 +2,7 @@
 // from the top, where the follower is.
 import ../rules/cams { Motion, steps_a_degree }
 import ../rules/contact { Span }
+import ./units
 
 pub const base_radius = 42.0
 
@@ -20,8 +21,10 @@ pub fn line_through(points: [Point]) -> Text {
 pub fn degrees_at(step: Int) -> F64 { F64(step) / F64(steps_a_degree) }
 
 // The follower has a pointed tip, so the outline is exactly the lift wrapped round the base circle.
-pub fn edge_point(turn: [Motion], step: Int) -> Point {
-  polar(base_radius + F64(turn[step].lift) / 1000.0, degrees_at(step))
+pub fn edge_radius(motion: Motion) -> F64 { base_radius + units.millimeters(motion.lift) }
+
+fn edge_point(turn: [Motion], step: Int) -> Point {
+  polar(edge_radius(turn[step]), degrees_at(step))
 }
 
 pub fn edge(turn: [Motion], span: Span) -> Text {

@@ -3,6 +3,9 @@
 .phase-bar div { container-type: inline-size; display: grid; place-items: center; background: var(--phase); color: var(--well); font-weight: 600 }
 @container (max-width: 3rem) { .phase-bar span { display: none } }
 
+/* The knobs' track lies over the phase bar. */
+.knobs { position: relative; height: 3.65rem; margin-bottom: -1.75rem }
+
 .heading { display: flex; justify-content: space-between; gap: 0.5rem; margin: 0.8rem 0 0.35rem; white-space: nowrap }
 .heading b { color: var(--chalk); font-size: 0.95rem }
 .summary { color: var(--chalk); font-size: 0.95rem }

@@ -3,6 +3,7 @@
 import ../drawing/outline { degrees_at }
 import ../drawing/plots { Plot }
 import ../rules/timing { Phase, Timing }
+import ./dragging { Knob, drag }
 
 // How far across a chart an angle is, from 0 to 100.
 pub fn percent(degrees: F64) -> F64 { (degrees / 3.6).round_to(3) }
@@ -19,6 +20,23 @@ pub view Charts(plots: [Plot], shares: Timing, step: Int) {
     </div>
     <div class="playhead" style.left="{percent(degrees_at(step))}%"></div>
   </div>
+}
+
+// The same, with knobs to drag the end of each phase by.
+pub view AdjustableCharts(plots: [Plot], shares: Timing, step: Int, on.retime: Timing) {
+  live gesture = drag(shares, on.retime: on.retime(value))
+
+  <div class="knobs" on.pointermove={@gesture.move_to(event.x / event.width * 360.0, event)}>
+    for phase in timing.adjustable {
+      <Knob
+        phase={phase}
+        gesture={@gesture}
+        left={percent(F64(shares.end(phase)))}
+        top={if phase == :rise { 28.0 } else { 76.0 }}
+      />
+    }
+  </div>
+  <Charts plots={plots} shares={shares} step={step}/>
 }
 
 view PhaseBar(shares: Timing) {

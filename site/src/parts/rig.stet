@@ -1,5 +1,6 @@
 // The cam, its follower and its spring, at one step of a turn.
 import ../drawing/outline { base_radius }
+import ../rules/cams { Motion }
 import ../rules/machines { Machine }
 import ../rules/timing { Phase }
 
@@ -56,20 +57,20 @@ fn steps_since_impact(machine: Machine, step: Int) -> Int? {
 view Wheel(machine: Machine) {
   timing = machine.cam.timing
 
-  <path class="cam" d={outline.whole(machine.turn)}/>
+  <Disc turn={machine.turn}/>
   for phase in Phase.all {
     <path
       class="band phase-{phase.name}"
       d={outline.arc(25.0, timing.start(phase), timing.end(phase))}
     />
   }
-  <Hub/>
   for span in machine.lost key span.first {
     <path class="lost" d={outline.edge(machine.turn, span)}/>
   }
 }
 
-pub view Hub() {
+pub view Disc(turn: [Motion]) {
+  <path class="cam" d={outline.whole(turn)}/>
   <circle class="base-circle" r={base_radius}/>
   <circle class="hub" r="15"/>
   <path class="bore" d="M-2.2,-7.7V-10.5H2.2V-7.7A8,8 0 1 1 -2.2,-7.7Z"/>

@@ -1,0 +1,84 @@
+import test_tabs { BrowserTab, css, open_blank_tab }
+import ../chapters/reading { curve, open_still, passes, points }
+
+with test_tabs
+
+fn dial() -> Text { css(".dial") }
+
+fn phases(tab: BrowserTab) -> List<Text> { tab.texts(css("#reshaping .timing b")) }
+
+// A point on the dial at this angle, in pixels from its corner.
+fn on_dial(tab: BrowserTab, degrees: F64) -> (F64, F64) {
+  half = tab.bounding_box(dial()).width / 2.0
+  (half + 160.0 * degrees.to_radians().sin(), half - 160.0 * degrees.to_radians().cos())
+}
+
+fn swing_to(tab: BrowserTab, degrees: F64) {
+  (x, y) = on_dial(tab, degrees)
+  tab.point_at(dial(), x, y)
+}
+
+fn take_knob(tab: BrowserTab, selector: Str) {
+  tab.hover(css(selector))
+  tab.pointer_down()
+}
+
+test "dragging the rise redraws the cam and both charts before it's let go" {
+  tab = open_still()
+  take_knob(tab, ".dial .knob.phase-rise")
+  swing_to(tab, 60.0)
+  expect phases(tab) == ["60°", "60°", "120°", "120°"]
+  expect tab.texts(css(".dial text")) == phases(tab)
+  half_way = points(tab, ".dial .cam")[60]
+  expect half_way.x.hypot(half_way.y).is_near(52.0, 0.01)
+  expect passes(curve(tab, "#reshaping .chart-speed"), 30.0, 240.0)
+  expect passes(curve(tab, "#reshaping .chart-acceleration"), 45.0, -4.52)
+
+  tab.pointer_up()
+  swing_to(tab, 100.0)
+  expect phases(tab)[0] == "60°"
+}
+
+test "a knob that's dragged past the top stays at its limit" {
+  tab = open_still()
+  take_knob(tab, ".dial .knob.phase-rise")
+  for degrees in [40.0, 5.0, 340.0] { swing_to(tab, degrees) }
+  tab.pointer_up()
+  expect phases(tab) == ["30°", "60°", "120°", "150°"]
+
+  take_knob(tab, ".dial .knob.phase-fall")
+  for degrees in [300.0, 355.0, 20.0] { swing_to(tab, degrees) }
+  expect phases(tab) == ["30°", "60°", "270°", "0°"]
+}
+
+test "on the charts, squeezed phases spring back, and a hold of nothing can be opened again" {
+  tab = open_still()
+  track = css("#reshaping .knobs")
+  width = tab.bounding_box(track).width
+  take_knob(tab, "#reshaping .knobs .phase-rise")
+  tab.point_at(track, width + 20.0, 10.0)
+  expect phases(tab) == ["330°", "0°", "30°", "0°"]
+  tab.point_at(track, width / 3.0, 10.0)
+  tab.pointer_up()
+  expect phases(tab) == ["120°", "60°", "120°", "60°"]
+
+  for (x, hold) in [(0.0, "0°"), (width / 2.0, "60°")] {
+    take_knob(tab, "#reshaping .knobs .phase-hold")
+    tab.point_at(track, x, 10.0)
+    tab.pointer_up()
+    expect phases(tab)[..2] == ["120°", hold]
+  }
+}
+
+test "a touch that's interrupted puts the timing back" {
+  tab = open_blank_tab()
+  tab.add_touch_screen()
+  tab.set_reduced_motion(true)
+  tab.visit("/")
+  tab.finger_down(css(".dial .knob.phase-rise"), 16.0, 16.0)
+  (x, y) = on_dial(tab, 45.0)
+  tab.finger_move(dial(), x, y)
+  expect phases(tab)[0] == "45°"
+  tab.cancel_touch()
+  expect phases(tab) == ["90°", "60°", "120°", "90°"]
+}
