@@ -1,8 +1,9 @@
 .slider { display: grid; grid-template-columns: 1fr auto; gap: 0.2rem 0.5rem; align-items: baseline; align-content: start; font-size: 0.95rem }
+.slider > * { grid-area: auto }
 .slider span { color: var(--phase, var(--chalk)); font-weight: 600 }
 .slider b { font-size: 1.15rem; font-weight: 600 }
 .slider small { grid-column: 1 / -1; color: var(--faint); font-size: 0.85rem }
-.slider input { grid-column: 1 / -1; width: 100%; margin: 0; --primary: var(--phase, var(--follower)); accent-color: var(--primary) }
+.slider input { grid-column: 1 / -1; width: 100%; margin: 0; --primary: var(--phase, var(--follower)); --primary-text: var(--primary) }
 
 .timing { display: grid; grid-template-columns: repeat(4, minmax(0, 1fr)); gap: 0.6rem 2rem }
 
