@@ -34,6 +34,7 @@ main > section { margin-top: 5rem }
 .prose h2 { font-size: 2.1rem; line-height: 1.15; margin: 0 0 0.6em }
 .prose mark { padding: 0 0.25em; border-radius: 0.2em; color: var(--well) }
 .rise-word { background: #52d6b8 }
+.lost-word { background: #ff9c94 }
 .impact-word { background: var(--impact) }
 .prose .finding { padding: 0.2em 0 0.2em 0.9em; border-left: 4px solid var(--follower); font-style: italic }
 

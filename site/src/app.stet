@@ -1,4 +1,5 @@
 import ./chapters/five_ways { FiveWays }
+import ./chapters/guessing { Guessing }
 import ./chapters/opening { Opening }
 import ./chapters/reshaping { Reshaping }
 
@@ -7,5 +8,6 @@ view Page() {
     <Opening/>
     <FiveWays/>
     <Reshaping/>
+    <Guessing/>
   </main>
 }

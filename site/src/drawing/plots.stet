@@ -1,5 +1,6 @@
 // What a chart shows. A point's x is the cam's angle in degrees, and its y is in the chart's unit.
 import ../rules/cams { Direction }
+import ../rules/contact { Span }
 import ./outline { Point }
 
 pub data Plot {
@@ -11,10 +12,11 @@ pub data Plot {
   least_scale: Scale,
   traces: List<Trace>,
   impacts: List<Impact> = [],
+  lost: List<Span> = [],
 }
 
 // A ghost is an earlier design, for comparison.
-pub type Pen = ghost | main
+pub type Pen = ghost | main | flight | pull
 
 // A curve that may have breaks in it.
 pub data Trace { key pen: Pen, strokes: List<List<Point>> }

@@ -8,5 +8,7 @@ pub fn meters_a_second_squared(acceleration: Int, rpm: Int) -> F64 {
   F64(acceleration * rpm * rpm) / 3600.0 / 1e6
 }
 
+pub fn newtons(force: Int) -> F64 { F64(force) / 1e6 }
+
 expect millimeters_a_second(160_000, 300) == 800.0
 expect meters_a_second_squared(1_280_000, 375) == 50.0

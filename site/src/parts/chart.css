@@ -24,6 +24,11 @@ path { fill: none; vector-effect: non-scaling-stroke; stroke-linejoin: round }
 .line-main { stroke: var(--chalk); stroke-width: 2 }
 .area-main { fill: var(--chalk); opacity: 0.1 }
 .line-ghost { stroke: var(--faint); stroke-width: 1.2; stroke-dasharray: 4 4 }
+.line-flight { stroke: var(--follower); stroke-width: 2 }
+.line-pull { stroke: var(--lost); stroke-width: 2; stroke-dasharray: 3 3 }
+.area-pull { fill: var(--lost); opacity: 0.45 }
+.lost { fill: var(--lost); opacity: 0.24 }
+.lost-edges { stroke: var(--lost); stroke-width: 1 }
 
 .impact { position: absolute; width: 2px; margin-left: -1px; background: var(--impact); color: var(--impact) }
 .impact::before { content: ""; position: absolute; left: -5px; border: 6px solid transparent }

@@ -78,6 +78,19 @@ view Chart(plot: Plot, shares: Timing) {
         for tick in scale.ticks() {
           <path class="grid" class.zero={tick == 0} d="M0,{scale.depth(F64(tick))}H360"/>
         }
+        for span in plot.lost key span.first {
+          <rect
+            class="lost"
+            x={degrees_at(span.first)}
+            width={degrees_at(span.last - span.first)}
+            height="100"
+          />
+          // A span of one step has no width, so only these edges show it.
+          <path
+            class="lost-edges"
+            d="M{degrees_at(span.first)},0V100M{degrees_at(span.last)},0V100"
+          />
+        }
         for curve in plot.traces {
           <path class="area area-{curve.pen.name}" d={curve.area(scale)}/>
           <path class="line line-{curve.pen.name}" d={curve.line(scale)}/>

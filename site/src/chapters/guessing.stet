@@ -1,0 +1,49 @@
+// The reader's cam on a machine that speeds up until the follower jumps.
+import ../design
+import ../drawing/contact_plots
+import ../parts/controls { Slider }
+import ../parts/test_bench { TestBench }
+import ../rules/contact { top_speed, usual_spring }
+import ../rules/machines { Machine }
+
+pub view Guessing() {
+  var rpm = 100
+  live machine = Machine(design.cam, @rpm, usual_spring)
+  live plots = [contact_plots.height(@machine), contact_plots.force(@machine)]
+
+  <section id="guessing">
+    <div class="prose">
+      <h2>"A cam can only push"</h2>
+      <p>
+        "In the first half of the rise, the cam shoves the follower up to speed. In the second half "
+        "something has to slow it down again, and the cam is on the wrong side to help. The only "
+        "brake is the spring."
+      </p>
+      <p>
+        "That's the dip in the force chart below. The faster the machine, the deeper the dip. If it "
+        "goes below zero, "
+        <mark class="lost-word">"the cam would have to pull"</mark>
+        ". It can't."
+      </p>
+    </div>
+    <figure class="panel dark bench">
+      <Slider
+        label="Machine speed"
+        number={@rpm}
+        unit=" rpm"
+        min="10"
+        max={top_speed}
+        on.slide={@rpm = value}
+      />
+      <TestBench machine={@machine} plots={@plots}/>
+    </figure>
+    <div class="prose">
+      <p>
+        "Red marks only the stretch where a pull would be needed. A follower that's been thrown "
+        "takes longer than that to come down, and when it lands, its speed changes at once. So a cam "
+        "with no corners at all can still deliver an " <mark class="impact-word">"impact"</mark>
+        ", several times a second, all shift long."
+      </p>
+    </div>
+  </section>
+}

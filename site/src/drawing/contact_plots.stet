@@ -1,0 +1,101 @@
+// The charts of what happens between a cam and its follower at speed.
+import ../rules/cams { Peak, Sides }
+import ../rules/contact
+import ../rules/machines { Machine }
+import ./motion_plots { lift_trace, trace }
+import ./outline { Point, degrees_at }
+import ./plots { Impact, Pen, Plot, Scale, Trace }
+import ./units
+
+pub fn height(machine: Machine) -> Plot {
+  Plot {
+    name: "height",
+    title: "Follower height",
+    unit: "mm",
+    summary: gap_summary(machine),
+    least_scale: Scale { low: -2.0, high: 27.0 },
+    traces: [lift_trace(:main, machine.turn), flight_trace(machine)],
+    lost: machine.lost,
+  }
+}
+
+fn gap_summary(machine: Machine) -> Text {
+  if machine.lost.is_empty() { return "stays on the cam" }
+  gap = machine.widest_gap() / 1000.0
+  if gap < 0.1 { "jumps by under 0.1 mm" } else { "jumps by {gap.to_fixed(1)} mm" }
+}
+
+fn flight_trace(machine: Machine) -> Trace {
+  Trace(:flight, List.filled_by(machine.turn.size, step => flight_point(machine, step)))
+}
+
+fn flight_point(machine: Machine, step: Int) -> Point? {
+  if machine.journey[step] is :riding { return none }
+  Point { x: degrees_at(step), y: machine.follower_height(step) / 1000.0 }
+}
+
+pub fn force(machine: Machine) -> Plot {
+  steps = machine.turn.size
+  Plot {
+    name: "force",
+    title: "Force on the cam",
+    unit: "N",
+    summary: "peak: {load_text(machine.peak_load())}",
+    least_scale: Scale { low: -80.0, high: 250.0 },
+    traces: [
+      push_trace(:main, machine),
+      trace(:pull, steps, step => missing_pull(machine, step), units.newtons),
+    ],
+    impacts: blows(machine),
+    lost: machine.lost,
+  }
+}
+
+pub fn force_compared(machine: Machine, earlier: Machine) -> Plot {
+  var plot = force(machine)
+  plot.traces.insert(0, push_trace(:ghost, earlier))
+  plot
+}
+
+// A load is rounded up, so that one that's over a limit never reads as being on it.
+pub fn load_text(load: Peak) -> Text {
+  match load {
+    :finite(most) => "{units.newtons(most).ceil().to_int_clamped().with_commas()} N"
+    :impact => "impact"
+  }
+}
+
+fn push_trace(pen: Pen, machine: Machine) -> Trace {
+  trace(pen, machine.turn.size, step => push(machine, step), units.newtons)
+}
+
+// What the cam really feels, or none at an impact.
+fn push(machine: Machine, step: Int) -> Sides? {
+  if machine.is_struck(step) { return none }
+  if machine.journey[step] is :flying(_) { return Sides { before: 0, after: 0 } }
+  sides = try needed(machine, step)
+  Sides { before: max(sides.before, 0), after: max(sides.after, 0) }
+}
+
+// The pull that would have kept the follower on the cam.
+fn missing_pull(machine: Machine, step: Int) -> Sides? {
+  sides = try needed(machine, step)
+  if sides.before >= 0 and sides.after >= 0 { return none }
+  Sides { before: min(sides.before, 0), after: min(sides.after, 0) }
+}
+
+fn needed(machine: Machine, step: Int) -> Sides? {
+  :finite(sides) = contact.force(machine.turn[step], machine.rpm, machine.spring) else return none
+  sides
+}
+
+fn blows(machine: Machine) -> List<Impact> {
+  var found = List<Impact>()
+  for step, motion in machine.turn {
+    if not machine.is_struck(step) { continue }
+    is_let_go = machine.journey[step] is :riding and motion.acceleration == :impact(:downward)
+    found.push(Impact { step, direction: if is_let_go { :downward } else { :upward } })
+  }
+
+  found
+}

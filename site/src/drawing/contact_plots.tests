@@ -1,0 +1,34 @@
+import ../rules/contact { Rpm, Stiffness }
+import ../rules/samples { AnyCam, cam_of }
+
+fn drawn(plot: Plot, pen: Pen) -> List<Point> {
+  plot.traces
+    .filter(curve => curve.pen == pen)
+    .flat_map(curve => curve.strokes)
+    .flat_map(stroke => stroke)
+}
+
+test "a force chart shows pulls only where it's marked, and no force at an impact" (
+  any_cam: AnyCam,
+  rpm: Rpm,
+  spring: Stiffness,
+) {
+  plot = force(Machine(any_cam.cam(), rpm, spring))
+  for point in drawn(plot, :main) {
+    expect point.y >= 0.0
+    expect not plot.impacts.any(impact => degrees_at(impact.step) == point.x)
+  }
+
+  for point in drawn(plot, :pull) {
+    expect point.y <= 0.0
+    expect plot.lost.any(span => degrees_at(span.first) <= point.x <= degrees_at(span.last))
+  }
+}
+
+test "a jump that's too small to see is still called a jump" {
+  cam = cam_of(:parabolic, 90, 60, 120)
+  expect height(Machine(cam, 375, 5)).summary == "stays on the cam"
+  expect force(Machine(cam, 375, 5)).summary == "peak: 200 N"
+  expect height(Machine(cam, 376, 5)).summary == "jumps by under 0.1 mm"
+  expect force(Machine(cam, 376, 5)).summary == "peak: impact"
+}

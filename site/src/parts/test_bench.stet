@@ -1,0 +1,23 @@
+// A running machine beside its charts. It goes inside an element with the class "bench".
+import ../drawing/plots { Plot }
+import ../rules/machines { Machine }
+import ./chart { Charts }
+import ./playback { Playback, shaft, slow_motion }
+import ./rig { Rig }
+
+pub view TestBench(machine: Machine, plots: [Plot]) {
+  live turning = shaft(machine.rpm, first_degree: 90)
+
+  <div class="bench-machine">
+    <Rig machine={machine} step={@turning.step}/>
+    <Playback turning={@turning}/>
+  </div>
+  <div class="bench-charts">
+    <Charts plots={plots} shares={machine.cam.timing} step={@turning.step}/>
+    <p class="caption legend">
+      <span class="key-lost">"The cam would have to pull"</span>
+      <span class="key-flight">"The follower's flight"</span>
+      <span>"Shown {slow_motion} times slower"</span>
+    </p>
+  </div>
+}
