@@ -20,7 +20,7 @@ table character(law: Law) -> Str {
 }
 
 pub view FiveWays() {
-  live turning = shaft(easy_rpm, first_degree: 24)
+  live turning = shaft("laws", easy_rpm, first_degree: 24)
 
   <section id="laws">
     <div class="prose">

@@ -35,7 +35,7 @@ pub view Guessing() {
         max={top_speed}
         on.slide={@rpm = value}
       />
-      <TestBench machine={@machine} plots={@plots}/>
+      <TestBench chapter="guessing" machine={@machine} plots={@plots}/>
     </figure>
     <div class="prose">
       <p>

@@ -10,7 +10,7 @@ pub view Opening() {
   live cam = Cam { law: :cycloidal, timing: timing.usual.resized(:hold, 110).resized(:fall, 110) }
   live slow = Machine(@cam, 100, 4)
   live fast = Machine(@cam, 640, 4)
-  live turning = shaft(260, first_degree: 112)
+  live turning = shaft("opening", 260, first_degree: 112)
 
   <header id="opening">
     <div class="prose">

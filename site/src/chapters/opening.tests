@@ -22,6 +22,7 @@ test "the follower's tip is on the part of the outline that has turned to the to
 
 test "the cams turn until they're paused, or turned by hand" {
   tab = open_tab("/")
+  tab.set_frame_rate(30)
   angle = control("opening", "Cam angle")
   wait(1s)
   tab.click(control("opening", "Pause"))
@@ -36,4 +37,15 @@ test "the cams turn until they're paused, or turned by hand" {
   tab.type(angle, "10")
   wait(1s)
   expect tab.value(angle) == "10"
+}
+
+test "a figure waits until it's scrolled into sight" {
+  tab = open_tab("/")
+  tab.set_frame_rate(30)
+  angle = control("reshaping", "Cam angle")
+  wait(500ms)
+  expect tab.value(angle) == "30"
+  tab.hover(css(".dial"))
+  wait(500ms)
+  expect tab.value(angle) != "30"
 }

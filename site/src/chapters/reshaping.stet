@@ -12,7 +12,7 @@ import ../rules/timing
 const chart_rpm = 60
 
 pub view Reshaping() {
-  live turning = shaft(chart_rpm, first_degree: 30)
+  live turning = shaft("reshaping", chart_rpm, first_degree: 30)
   live turn = design.cam.turn()
   live first_turn = Cam { law: design.cam.law, timing: timing.usual }.turn()
   live plots = [

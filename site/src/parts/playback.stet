@@ -1,12 +1,14 @@
 // Turning a figure's cam, pausing it, and stepping through a turn by hand.
 import icons { Icon }
+import page
 import ../rules/cams { steps_a_degree, steps_a_turn }
 
 // A jump at real speed is over between two frames.
 pub const slow_motion = 15
 
-// `rpm` is the machine's speed, which is shown in slow motion.
-pub helper shaft(rpm: Int, first_degree: Int = 0) {
+// `rpm` is the machine's speed, which is shown in slow motion. To spare the battery, a shaft waits
+// while the element whose id is `chapter` is scrolled out of sight.
+pub helper shaft(chapter: Str, rpm: Int, first_degree: Int = 0) {
   var position = F64(first_degree * steps_a_degree)
   pub var is_turning = not Window.matches_media("(prefers-reduced-motion: reduce)")
   pub live step = @position.floor().to_int_clamped(0, steps_a_turn - 1)
@@ -16,6 +18,7 @@ pub helper shaft(rpm: Int, first_degree: Int = 0) {
 
     var last_frame = await Window.next_frame()
     loop {
+      while not is_in_sight(chapter) { await sleep(200ms) }
       now = await Window.next_frame()
 
       // A hidden tab gets no frames, so the gap is limited.
@@ -32,6 +35,11 @@ pub helper shaft(rpm: Int, first_degree: Int = 0) {
     @is_turning = false
     @position = F64(degrees * steps_a_degree)
   }
+}
+
+fn is_in_sight(id: Str) -> Bool {
+  box = page.rect("#{id}") else return false
+  box.y + box.height > 0.0 and box.y < F64(Window.size().1)
 }
 
 pub view Playback(turning: shaft) {

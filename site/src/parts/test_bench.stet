@@ -5,8 +5,8 @@ import ./chart { Charts }
 import ./playback { Playback, shaft, slow_motion }
 import ./rig { Rig }
 
-pub view TestBench(machine: Machine, plots: [Plot]) {
-  live turning = shaft(machine.rpm, first_degree: 90)
+pub view TestBench(chapter: Str, machine: Machine, plots: [Plot]) {
+  live turning = shaft(chapter, machine.rpm, first_degree: 90)
 
   <div class="bench-machine">
     <Rig machine={machine} step={@turning.step}/>
