@@ -5,6 +5,9 @@ import ./rules/timing { Timing }
 
 pub var cam = cams.usual
 
+pub live description =
+  "{@cam.law.label} cam, rising in {@cam.timing.rise}° and returning in {@cam.timing.fall}°"
+
 pub fn choose_law(law: Law) { @cam.law = law }
 
 pub fn retime(shares: Timing) { @cam.timing = shares }

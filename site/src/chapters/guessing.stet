@@ -1,14 +1,14 @@
 // The reader's cam on a machine that speeds up until the follower jumps.
 import ../design
 import ../drawing/contact_plots
-import ../parts/controls { Slider }
+import ../parts/guess_desk { GuessDesk }
 import ../parts/test_bench { TestBench }
-import ../rules/contact { top_speed, usual_spring }
+import ../rules/contact { usual_spring }
 import ../rules/machines { Machine }
+import ../trial
 
 pub view Guessing() {
-  var rpm = 100
-  live machine = Machine(design.cam, @rpm, usual_spring)
+  live machine = Machine(design.cam, trial.rpm, usual_spring)
   live plots = [contact_plots.height(@machine), contact_plots.force(@machine)]
 
   <section id="guessing">
@@ -27,14 +27,7 @@ pub view Guessing() {
       </p>
     </div>
     <figure class="panel dark bench">
-      <Slider
-        label="Machine speed"
-        number={@rpm}
-        unit=" rpm"
-        min="10"
-        max={top_speed}
-        on.slide={@rpm = value}
-      />
+      <GuessDesk/>
       <TestBench chapter="guessing" machine={@machine} plots={@plots}/>
     </figure>
     <div class="prose">

@@ -1,4 +1,4 @@
-import test_tabs { BrowserTab, css }
+import test_tabs { BrowserTab, css, wait }
 import ./reading { attribute, button, control, curve, open_still, passes, points }
 
 with test_tabs
@@ -9,6 +9,7 @@ with test_tabs
 test "contact is marked as lost just where the cam would have to pull" {
   tab = open_still()
   tab.click(css(".law-parabolic"))
+  tab.click("Just show me")
   tab.type(control("guessing", "Machine speed"), "420")
   for chart in ["#guessing .chart-height", "#guessing .chart-force"] {
     expect attribute(tab, "{chart} .lost", "x") == "45"
@@ -27,4 +28,52 @@ test "contact is marked as lost just where the cam would have to pull" {
   expect flight[0].x == 45.5 and passes(flight, 95.5, 22.05)
   expect tab.texts(css("#guessing .summary")) == ["jumps by 2.0 mm", "peak: impact"]
   expect attribute(tab, "#guessing .impact", "aria-label") == "Impact at 116°"
+}
+
+const question = "At what speed will your follower leave the cam?"
+
+fn verdict(tab: BrowserTab) -> Text { tab.texts(css("#guessing .verdict")).join("") }
+
+// A 90° parabola jumps once 2 kg × 1.28 m × (rpm / 60)² passes 80 N, which is at 335.4 rpm.
+test "the reader guesses, the machine runs up, and the answer is where the marks begin" {
+  tab = open_still()
+  tab.click(css(".law-parabolic"))
+  expect verdict(tab) == question
+  tab.type("Your guess", "405")
+  tab.double_click("Run it up")
+  wait(1s)
+  expect verdict(tab) == "Still in contact…" and tab.count(css(".pin.answer")) == 0
+  wait(4s)
+  expect verdict(tab) == "Contact fails at 336 rpm. Your guess of 405 was 69 too high."
+  expect attribute(tab, ".pin.guess", "style").contains("50%")
+  expect attribute(tab, ".pin.answer", "style").contains("41.3%")
+
+  speed = control("guessing", "Machine speed")
+  expect tab.value(speed) == "470"
+  tab.type(speed, "335")
+  expect tab.count(css("#guessing .lost")) == 0
+  expect tab.texts(css("#guessing .summary")) == ["stays on the cam", "peak: 160 N"]
+  tab.type(speed, "336")
+  expect tab.count(css("#guessing .lost")) == 3
+
+  tab.click("Guess again")
+  expect verdict(tab) == question and tab.count(css("#guessing .lost")) == 0
+}
+
+test "reshaping the cam in the middle of a run asks for a new guess" {
+  tab = open_still()
+  tab.click("Run it up")
+  wait(500ms)
+  tab.type(control("reshaping", "Rise"), "30")
+  wait(5s)
+  expect verdict(tab) == question and tab.count(css("#guessing .lost")) == 0
+}
+
+test "taking the slider stops the run" {
+  tab = open_still()
+  tab.click("Just show me")
+  tab.type(control("guessing", "Machine speed"), "200")
+  wait(2s)
+  expect tab.value(control("guessing", "Machine speed")) == "200"
+  expect verdict(tab) == "Contact fails at 317 rpm."
 }

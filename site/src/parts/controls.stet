@@ -1,8 +1,11 @@
 // The sliders and buttons that set up a machine.
+import ../rules/contact { Rpm, top_speed }
 import ../rules/laws { Law }
 import ../rules/timing { Phase, Timing }
 
-pub view Slider(label: Str, number: Int, unit: Str, on.slide: Int, ...input) {
+pub const slowest_setting = 10
+
+view Slider(label: Str, number: Int, unit: Str, on.slide: Int, ...input) {
   <label class="slider">
     <span>{label}</span>
     <b>"{number}{unit}"</b>
@@ -15,6 +18,17 @@ pub view Slider(label: Str, number: Int, unit: Str, on.slide: Int, ...input) {
       on.input={on.slide(value)}
     />
   </label>
+}
+
+pub view SpeedSlider(label: Str, rpm: Rpm, on.slide: Rpm) {
+  <Slider
+    label={label}
+    number={rpm}
+    unit=" rpm"
+    min={slowest_setting}
+    max={top_speed}
+    on.slide={on.slide(value)}
+  />
 }
 
 pub view LawPicker(chosen: Law, on.pick: Law) {
