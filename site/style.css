@@ -16,6 +16,7 @@
   --chalk: #eef4fb;
   --faint: #a3b4ca;
   --follower: #f2b25c;
+  --good: #86e08a;
   --lost: #ff6161;
   --impact: #fff06a;
 }
@@ -56,6 +57,7 @@ main > section { margin-top: 5rem }
 .bench > .bench-machine { grid-column: 1; display: grid; gap: 0.5rem }
 .bench > .bench-charts { grid-column: 2; margin-inline: 2.5rem 0.75rem }
 
+.two-up { display: grid; grid-template-columns: repeat(2, minmax(0, 1fr)); gap: 0 min(2rem, 3vw) }
 .caption { color: var(--faint); font-size: 0.85rem; margin: 0 }
 
 @media (max-width: 50rem) {

@@ -2,6 +2,7 @@ import ./chapters/five_ways { FiveWays }
 import ./chapters/guessing { Guessing }
 import ./chapters/opening { Opening }
 import ./chapters/reshaping { Reshaping }
+import ./chapters/stiffening { Stiffening }
 
 view Page() {
   <main>
@@ -9,5 +10,6 @@ view Page() {
     <FiveWays/>
     <Reshaping/>
     <Guessing/>
+    <Stiffening/>
   </main>
 }

@@ -1,5 +1,5 @@
 // The sliders and buttons that set up a machine.
-import ../rules/contact { Rpm, top_speed }
+import ../rules/contact { Rpm, Stiffness, softest_spring, stiffest_spring, top_speed }
 import ../rules/laws { Law }
 import ../rules/timing { Phase, Timing }
 
@@ -27,6 +27,17 @@ pub view SpeedSlider(label: Str, rpm: Rpm, on.slide: Rpm) {
     unit=" rpm"
     min={slowest_setting}
     max={top_speed}
+    on.slide={on.slide(value)}
+  />
+}
+
+pub view SpringSlider(spring: Stiffness, on.slide: Stiffness) {
+  <Slider
+    label="Spring stiffness"
+    number={spring}
+    unit=" N/mm"
+    min={softest_spring}
+    max={stiffest_spring}
     on.slide={on.slide(value)}
   />
 }

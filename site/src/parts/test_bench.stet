@@ -5,19 +5,20 @@ import ./chart { Charts }
 import ./playback { Playback, shaft, slow_motion }
 import ./rig { Rig }
 
-pub view TestBench(chapter: Str, machine: Machine, plots: [Plot]) {
+pub view TestBench(chapter: Str, machine: Machine, plots: [Plot], ghost: Str? = none) {
   live turning = shaft(chapter, machine.rpm, first_degree: 90)
 
   <div class="bench-machine">
     <Rig machine={machine} step={@turning.step}/>
     <Playback turning={@turning}/>
+    <p class="caption">"Shown {slow_motion} times slower than life."</p>
   </div>
   <div class="bench-charts">
     <Charts plots={plots} shares={machine.cam.timing} step={@turning.step}/>
     <p class="caption legend">
       <span class="key-lost">"The cam would have to pull"</span>
       <span class="key-flight">"The follower's flight"</span>
-      <span>"Shown {slow_motion} times slower"</span>
+      if ghost is some(label) { <span class="key-ghost">{label}</span> }
     </p>
   </div>
 }
