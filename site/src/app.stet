@@ -1,3 +1,4 @@
+import ./chapters/challenge { Challenge }
 import ./chapters/five_ways { FiveWays }
 import ./chapters/guessing { Guessing }
 import ./chapters/opening { Opening }
@@ -11,5 +12,6 @@ view Page() {
     <Reshaping/>
     <Guessing/>
     <Stiffening/>
+    <Challenge/>
   </main>
 }

@@ -1,0 +1,76 @@
+// A customer's order to fill, with every control at once.
+import icons { Icon }
+import ../drawing/contact_plots
+import ../parts/controls { LawPicker, SpeedSlider, SpringSlider, TimingSliders }
+import ../parts/test_bench { TestBench }
+import ../rules/cams
+import ../rules/contact { Rpm, Stiffness, usual_spring }
+import ../rules/machines { Machine }
+import ../rules/order { Goal, wanted_rpm }
+
+pub view Challenge() {
+  // This isn't the reader's cam from above, so the puzzle always starts unsolved.
+  var cam = cams.usual
+  var rpm: Rpm = wanted_rpm
+  var spring: Stiffness = usual_spring
+
+  live machine = Machine(@cam, @rpm, @spring)
+  live plots = [contact_plots.height(@machine), contact_plots.force(@machine)]
+
+  <section id="challenge">
+    <div class="prose">
+      <h2>"Your turn"</h2>
+      <p>
+        "Sales has promised a customer {wanted_rpm} packs a minute, with the cam that this essay began "
+        "with. The seal needs its hold, the conveyor needs its rest, and the bearings can take only so "
+        "much. No spring alone will save you. Make it work."
+      </p>
+    </div>
+    <figure class="panel dark bench">
+      <Checklist machine={@machine}/>
+      <TestBench chapter="challenge" machine={@machine} plots={@plots}/>
+      <TimingSliders shares={@cam.timing} on.retime={@cam.timing = value}/>
+      <div class="two-up">
+        <SpringSlider spring={@spring} on.slide={@spring = value}/>
+        <SpeedSlider label="Machine speed" rpm={@rpm} on.slide={@rpm = value}/>
+      </div>
+      <div class="row">
+        <LawPicker chosen={@cam.law} on.pick={@cam.law = value}/>
+        <button
+          class="ghost end"
+          on.click={(@cam, @rpm, @spring) = (cams.usual, wanted_rpm, usual_spring)}
+        >
+          "Start over"
+        </button>
+      </div>
+    </figure>
+    <details class="prose">
+      <summary>"A hint"</summary>
+      <p>
+        "The rest is longer than it has to be. Give those degrees to the rise and the return in such "
+        "a way that neither is the weak one, and then fit the softest spring that holds."
+      </p>
+    </details>
+  </section>
+}
+
+view Checklist(machine: Machine) {
+  is_filled = order.is_filled(machine)
+
+  <div class="checklist" class.filled={is_filled}>
+    <p role="status">
+      if is_filled { "Ship it!" } else { "Not yet" }
+    </p>
+    <ul>
+      for goal in Goal.all {
+        is_met = goal.is_met(machine)
+        <li class={if is_met { "met" } else { "unmet" }}>
+          <span role="img" aria-label={if is_met { "Met:" } else { "Not met:" }}>
+            <Icon name={if is_met { icons.circle_check } else { icons.circle_x }}/>
+          </span>
+          {goal.label()}
+        </li>
+      }
+    </ul>
+  </div>
+}

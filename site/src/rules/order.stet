@@ -1,0 +1,40 @@
+// The closing puzzle: a customer's order, and whether a machine fills it.
+import ./contact
+import ./machines { Machine }
+
+pub const wanted_rpm = 600
+const least_hold = 60
+const least_rest = 40
+const most_newtons = 280
+
+pub type Goal = speed | hold | rest | contact | load
+
+pub fn Goal.label(self) -> Text {
+  match self {
+    :speed => "{wanted_rpm} rpm or more"
+    :hold => "Holds for {least_hold}° or more"
+    :rest => "Rests for {least_rest}° or more"
+    :contact => "Never jumps"
+    :load => "Peak of {most_newtons} N or less"
+  }
+}
+
+pub fn Goal.is_met(self, machine: Machine) -> Bool {
+  match self {
+    :speed => machine.rpm >= wanted_rpm
+    :hold => machine.cam.timing.hold >= least_hold
+    :rest => machine.cam.timing.rest >= least_rest
+    :contact => machine.lost.is_empty()
+    :load => machine.peak_load() is :finite(most) and most <= most_newtons * 1_000_000
+  }
+}
+
+pub fn is_filled(machine: Machine) -> Bool {
+  // Nobody is congratulated on a cam that would hammer.
+  claim if result {
+    not contact.pulls_anywhere(machine.turn, machine.rpm, machine.spring)
+      and every motion in machine.turn { motion.velocity.before == motion.velocity.after }
+  }
+
+  Goal.all.all(goal => goal.is_met(machine))
+}
