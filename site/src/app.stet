@@ -1,4 +1,5 @@
 import ./chapters/challenge { Challenge }
+import ./chapters/closing { Closing }
 import ./chapters/five_ways { FiveWays }
 import ./chapters/guessing { Guessing }
 import ./chapters/opening { Opening }
@@ -13,5 +14,6 @@ view Page() {
     <Guessing/>
     <Stiffening/>
     <Challenge/>
+    <Closing/>
   </main>
 }

@@ -1,6 +1,6 @@
 // The cam beside its charts, with its timing to change.
 import ../design
-import ../drawing/motion_plots
+import ../drawing/motion_plots { chart_rpm }
 import ../parts/chart { AdjustableCharts }
 import ../parts/dial { Dial }
 import ../parts/controls { LawPicker, TimingSliders }
@@ -8,17 +8,14 @@ import ../parts/playback { Playback, shaft }
 import ../rules/cams { Cam }
 import ../rules/timing
 
-// The charts' numbers are for one turn a second.
-const chart_rpm = 60
-
 pub view Reshaping() {
   live turning = shaft("reshaping", chart_rpm, first_degree: 30)
   live turn = design.cam.turn()
   live first_turn = Cam { law: design.cam.law, timing: timing.usual }.turn()
   live plots = [
     motion_plots.lift(@turn, @first_turn),
-    motion_plots.speed(@turn, @first_turn, chart_rpm),
-    motion_plots.acceleration(@turn, @first_turn, chart_rpm),
+    motion_plots.speed(@turn, @first_turn),
+    motion_plots.acceleration(@turn, @first_turn),
   ]
 
   <section id="reshaping">

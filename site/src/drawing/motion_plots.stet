@@ -4,6 +4,9 @@ import ./outline { Point, degrees_at }
 import ./plots { Impact, Pen, Plot, Scale, Trace }
 import ./units
 
+// The numbers are for one turn a second.
+pub const chart_rpm = 60
+
 pub fn lift(turn: [Motion], earlier: [Motion]) -> Plot {
   Plot {
     name: "lift",
@@ -15,30 +18,38 @@ pub fn lift(turn: [Motion], earlier: [Motion]) -> Plot {
   }
 }
 
-pub fn speed(turn: [Motion], earlier: [Motion], rpm: Int) -> Plot {
+pub fn speed(turn: [Motion], earlier: [Motion]) -> Plot {
   Plot {
     name: "speed",
     title: "Speed",
     unit: "mm/s",
-    summary: "peak {units.millimeters_a_second(cams.peak_velocity(turn), rpm).to_fixed(0)} mm/s",
+    summary: "peak {speed_text(cams.peak_velocity(turn))}",
     least_scale: Scale { low: -280.0, high: 280.0 },
-    traces: [speed_trace(:ghost, earlier, rpm), speed_trace(:main, turn, rpm)],
+    traces: [speed_trace(:ghost, earlier), speed_trace(:main, turn)],
   }
 }
 
-pub fn acceleration(turn: [Motion], earlier: [Motion], rpm: Int) -> Plot {
+pub fn acceleration(turn: [Motion], earlier: [Motion]) -> Plot {
   Plot {
     name: "acceleration",
     title: "Acceleration",
     unit: "m/s²",
     summary: match cams.peak_acceleration(turn) {
-      :finite(peak) => "peak {units.meters_a_second_squared(peak, rpm).to_fixed(2)} m/s²"
+      :finite(peak) => "peak {acceleration_text(peak)}"
       :impact => "impact: no finite peak"
     },
     least_scale: Scale { low: -4.6, high: 4.6 },
-    traces: [acceleration_trace(:ghost, earlier, rpm), acceleration_trace(:main, turn, rpm)],
+    traces: [acceleration_trace(:ghost, earlier), acceleration_trace(:main, turn)],
     impacts: corners(turn),
   }
+}
+
+pub fn speed_text(velocity: Int) -> Text {
+  "{units.millimeters_a_second(velocity, chart_rpm).to_fixed(0)} mm/s"
+}
+
+pub fn acceleration_text(value: Int) -> Text {
+  "{units.meters_a_second_squared(value, chart_rpm).to_fixed(2)} m/s²"
 }
 
 pub fn lift_trace(pen: Pen, turn: [Motion]) -> Trace {
@@ -50,21 +61,21 @@ pub fn lift_trace(pen: Pen, turn: [Motion]) -> Trace {
   )
 }
 
-fn speed_trace(pen: Pen, turn: [Motion], rpm: Int) -> Trace {
+fn speed_trace(pen: Pen, turn: [Motion]) -> Trace {
   trace(
     pen,
     turn.size,
     step => turn[step].velocity,
-    value => units.millimeters_a_second(value, rpm),
+    value => units.millimeters_a_second(value, chart_rpm),
   )
 }
 
-fn acceleration_trace(pen: Pen, turn: [Motion], rpm: Int) -> Trace {
+fn acceleration_trace(pen: Pen, turn: [Motion]) -> Trace {
   trace(
     pen,
     turn.size,
     step => if turn[step].acceleration is :finite(sides) { sides } else { none },
-    value => units.meters_a_second_squared(value, rpm),
+    value => units.meters_a_second_squared(value, chart_rpm),
   )
 }
 

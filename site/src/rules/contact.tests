@@ -1,4 +1,5 @@
 import ./cams
+import ./laws { Law }
 import ./samples { AnyCam, cam_of }
 
 test "in a hold or a rest, the cam feels only the spring" {
@@ -69,5 +70,15 @@ test "the jump speed matches a plain model" (drawn: AnyCam, spring: Stiffness) {
   match jump_speed(cam.turn(), spring) {
     some(rpm) => expect -0.5 < F64(rpm) - expected < 1.5
     none => expect expected > 799.5
+  }
+}
+
+test "as the essay says, no smooth law jumps before the cycloid" {
+  for stroke in 30..=180 {
+    cycloid =
+      jump_speed(cam_of(:cycloidal, stroke, 0, stroke).turn(), 4) else panic("it never jumps")
+    for law in [Law.parabolic, Law.harmonic, Law.polynomial] {
+      expect lost_spans(cam_of(law, stroke, 0, stroke).turn(), cycloid, 4).is_empty()
+    }
   }
 }

@@ -1,0 +1,102 @@
+// The five laws compared on the reader's timing, and what the model leaves out.
+import fields
+import extra/data_table
+import ../design
+import ../drawing/motion_plots { acceleration_text, chart_rpm, speed_text }
+import ../rules/cams { Cam, Motion }
+import ../rules/contact { top_speed, usual_spring }
+import ../rules/laws { Law }
+import ../trial
+
+// The acceleration is none for an impact, and the jump speed is none if it's out of reach.
+pub data Row { law: Law, speed: Int, acceleration: Int?, jump: Int? }
+pub Row is fields.Fields
+
+fn Row.new(cam: Cam) -> Row {
+  turn = cam.turn()
+  Row {
+    law: cam.law,
+    speed: cams.peak_velocity(turn),
+    acceleration: if cams.peak_acceleration(turn) is :finite(peak) { peak } else { none },
+    jump: contact.jump_speed(turn, usual_spring),
+  }
+}
+
+table onset(law: Law) -> Str {
+  :ramp                     => "as a blow"
+  :parabolic or :harmonic   => "in sudden steps"
+  :polynomial or :cycloidal => "gradually"
+}
+
+pub view Closing() {
+  <section id="closing">
+    <div class="prose">
+      <h2>"So which curve is best?"</h2>
+      <p>"Here are all five, with the timing that you gave your own cam."</p>
+    </div>
+    <Comparison/>
+    <div class="prose">
+      <p>
+        "The cycloid starts most softly, and yet it's the first of the smooth four to jump. The time "
+        "that it spends easing in has to be made up by harder braking later."
+      </p>
+      <p>
+        "Designers still choose it for fast machines, for a reason that this model leaves out. Real "
+        "levers flex, and a load that arrives in sudden steps sets them ringing. No curve wins on "
+        "every count. "
+        <b>"So don't judge a cam by its outline. Ask for its acceleration chart."</b>
+      </p>
+      <p class="small-print">
+        "The model: a rigid 2 kg follower with a pointed tip, on a cam that turns at a steady speed. "
+        "Every spring is squeezed by 10 mm at rest. The force along the follower is stiffness × "
+        "squeeze + mass × acceleration. There's no friction or gravity, and a landing doesn't bounce. "
+        "It's for building a feel, and not for signing off a design."
+      </p>
+    </div>
+  </section>
+}
+
+view Comparison() {
+  live rows = Law.all.map(law => Row(Cam { law, timing: design.cam.timing }))
+  live columns = [
+    data_table.column("law", "Motion law", sortable: false),
+    data_table.column("speed", "Peak speed"),
+    data_table.column("acceleration", "Peak acceleration"),
+    data_table.column("jump", "Jumps at"),
+    data_table.column("onset", "Load arrives", has_data: false),
+  ]
+  live table = data_table.table(@rows, row => row.law.name, @columns)
+
+  <figure class="panel dark">
+    <data_table.Table table={@table} label="The five motion laws">
+      view cell(row, field) { <Cell row={row} field={field}/> }
+    </data_table.Table>
+    <figcaption class="caption">
+      "A {design.cam.timing.rise}° rise and a {design.cam.timing.fall}° return. The peaks are at "
+      "{chart_rpm} rpm, and the jumps are with the {usual_spring} N/mm spring."
+    </figcaption>
+  </figure>
+}
+
+view Cell(row: Row, field: Str) {
+  match field {
+    "law" => <b>{row.law.label}</b>
+    "speed" => "{speed_text(row.speed)}"
+    "acceleration" => if row.acceleration is some(peak) {
+      "{acceleration_text(peak)}"
+    } else {
+      <b class="impact">"impact"</b>
+    }
+    "jump" => if trial.has_seen_answer {
+      "{jump_text(row)}"
+    } else {
+      <a href="#guessing">"Guess first"</a>
+    }
+    else => "{onset(row.law)}"
+  }
+}
+
+fn jump_text(row: Row) -> Text {
+  if row.law == :ramp { return "any speed" }
+  if row.jump is some(rpm) { "{rpm} rpm" } else { "over {top_speed} rpm" }
+}

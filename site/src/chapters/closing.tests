@@ -1,0 +1,26 @@
+import test_tabs { BrowserTab, css }
+import ./reading { control, open_still }
+
+with test_tabs
+
+fn column(tab: BrowserTab, number: Int) -> List<Text> {
+  tab.texts(css("#closing tbody tr > :nth-child({number})"))
+}
+
+// The peaks are the handbooks' factors times 160 mm/s and 1.28 m/s².
+test "the table compares the laws on the reader's timing, and keeps the answer until it's earned" {
+  tab = open_still()
+  tab.type(control("reshaping", "Rise"), "45")
+  expect column(tab, 2) == ["160 mm/s", "320 mm/s", "251 mm/s", "300 mm/s", "320 mm/s"]
+  expect column(tab, 3) == ["impact", "5.12 m/s²", "6.32 m/s²", "7.39 m/s²", "8.04 m/s²"]
+  expect column(tab, 4) == List<Text>.filled(5, "Guess first")
+  tab.click("Show it anyway")
+  expect column(tab, 4) == ["any speed", "168 rpm", "185 rpm", "167 rpm", "159 rpm"]
+}
+
+test "sorting by acceleration doesn't rank an impact as the gentlest" {
+  tab = open_still()
+  tab.click("Peak acceleration")
+  expect column(tab, 1)
+    == ["Parabolic", "Harmonic", "3-4-5 polynomial", "Cycloidal", "Straight ramp"]
+}
