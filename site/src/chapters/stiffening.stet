@@ -72,7 +72,7 @@ view SpringBench() {
       chapter="stiffening"
       machine={@machine}
       plots={@plots}
-      ghost="With the first spring"
+      ghost="Force needed with the first spring"
     />
   </figure>
 }

@@ -28,6 +28,7 @@ test "four times the spring buys twice the speed, for four times the load" {
   // A quarter of the way through the rise, the squeeze is 12.5 mm and the inertia is 100 N.
   expect passes(curve(tab, "#stiffening .chart-force"), 22.5, 300.0)
   expect passes(curve(tab, "#stiffening .chart-force", pen: "ghost"), 22.5, 150.0)
+  expect passes(curve(tab, "#stiffening .chart-force", pen: "ghost"), 45.0, -20.0)
 }
 
 test "no spring cures a ramp" {

@@ -43,7 +43,7 @@ pub fn force(machine: Machine) -> Plot {
     summary: "peak: {load_text(machine.peak_load())}",
     least_scale: Scale { low: -80.0, high: 250.0 },
     traces: [
-      push_trace(:main, machine),
+      trace(:main, steps, step => push(machine, step), units.newtons),
       trace(:pull, steps, step => missing_pull(machine, step), units.newtons),
     ],
     impacts: blows(machine),
@@ -51,9 +51,11 @@ pub fn force(machine: Machine) -> Plot {
   }
 }
 
+// The ghost is the force that the earlier machine needed, so its dip below zero still shows.
 pub fn force_compared(machine: Machine, earlier: Machine) -> Plot {
   var plot = force(machine)
-  plot.traces.insert(0, push_trace(:ghost, earlier))
+  ghost = trace(:ghost, earlier.turn.size, step => needed(earlier, step), units.newtons)
+  plot.traces.insert(0, ghost)
   plot
 }
 
@@ -63,10 +65,6 @@ pub fn load_text(load: Peak) -> Text {
     :finite(most) => "{units.newtons(most).ceil().to_int_clamped().with_commas()} N"
     :impact => "impact"
   }
-}
-
-fn push_trace(pen: Pen, machine: Machine) -> Trace {
-  trace(pen, machine.turn.size, step => push(machine, step), units.newtons)
 }
 
 // What the cam really feels, or none at an impact.
