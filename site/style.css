@@ -11,12 +11,14 @@
 
   /* A figure is dark in both themes, and each color in it means one thing throughout. */
   --panel: #122033;
+  --raised: #1a2c45;
   --well: #0c1726;
   --rule: #2b3e57;
   --chalk: #eef4fb;
   --faint: #a3b4ca;
   --follower: #f2b25c;
   --good: #86e08a;
+  --costly: #ff9f7a;
   --lost: #ff6161;
   --impact: #fff06a;
 }

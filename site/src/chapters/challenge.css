@@ -1,10 +1,10 @@
-.checklist { display: flex; flex-wrap: wrap; align-items: center; gap: 0.5rem 1rem; padding: 0.8rem 1.25rem; border-radius: 0.7rem; background: #1a2c45; transition: background 0.3s }
+.checklist { display: flex; flex-wrap: wrap; align-items: center; gap: 0.5rem 1rem; padding: 0.8rem 1.25rem; border-radius: 0.7rem; background: var(--raised); transition: background 0.3s }
 .checklist p { width: 5.5rem; margin: 0; font: 600 1.4rem var(--font-heading); white-space: nowrap }
 .filled { background: #17482f; box-shadow: 0 0 0 2px var(--good) }
 ul { flex: 1 1 18rem; display: flex; flex-wrap: wrap; justify-content: space-between; gap: 0.3rem 1rem; margin: 0; padding: 0; list-style: none }
 li, li span { display: flex; align-items: center; gap: 0.35rem; margin: 0 }
 .met { color: var(--good) }
-.unmet { color: #ff9f7a }
+.unmet { color: var(--costly) }
 details { padding: 0; border: 0 }
 summary { font-size: inherit }
 

@@ -21,8 +21,8 @@ pub view Challenge() {
     <div class="prose">
       <h2>"Your turn"</h2>
       <p>
-        "Sales has promised a customer {wanted_rpm} packs a minute, with the cam that this essay began "
-        "with. The seal needs its hold, the conveyor needs its rest, and the bearings can take only so "
+        "Sales has promised a customer {wanted_rpm} packs a minute, and the standard cam can't do it. "
+        "The seal needs its hold, the conveyor needs its rest, and the bearings can take only so "
         "much. No spring alone will save you. Make it work."
       </p>
     </div>

@@ -20,7 +20,7 @@ pub view Guessing() {
         "brake is the spring."
       </p>
       <p>
-        "That's the dip in the force chart below. The faster the machine, the deeper the dip. If it "
+        "As the machine speeds up, that braking carves a dip into the force on the cam. If the dip "
         "goes below zero, "
         <mark class="lost-word">"the cam would have to pull"</mark>
         ". It can't."

@@ -10,7 +10,7 @@ import ../rules/rounds
 import ../trial
 
 pub view Stiffening() {
-  <section id="stiffening" tabindex="-1">
+  <section id="stiffening">
     <div class="prose">
       <h2>"Just fit a stiffer spring?"</h2>
       <p>

@@ -1,4 +1,4 @@
-.desk { display: grid; grid-template-columns: minmax(0, 1fr) 14rem; gap: 0.9rem 2rem; align-items: center; padding: 1.1rem 1.25rem 0.5rem; border-radius: 0.7rem; background: #1a2c45 }
+.desk { display: grid; grid-template-columns: minmax(0, 1fr) 14rem; gap: 0.9rem 2rem; align-items: center; padding: 1.1rem 1.25rem 0.5rem; border-radius: 0.7rem; background: var(--raised) }
 .question { grid-column: 1 / -1 }
 .verdict { margin: 0 0 0.2rem; font: 600 1.4rem/1.25 var(--font-heading) }
 .row { margin-bottom: 0.6rem }
