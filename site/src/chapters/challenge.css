@@ -9,6 +9,6 @@ details { padding: 0; border: 0 }
 summary { font-size: inherit }
 
 @media (max-width: 50rem) {
-  .checklist { padding-inline: 0.75rem }
+  .checklist { position: sticky; top: 0.25rem; z-index: 2; padding: 0.5rem 0.75rem; row-gap: 0.2rem }
   ul { display: grid; grid-template-columns: auto auto; font-size: 0.8rem; column-gap: 0.3rem }
 }

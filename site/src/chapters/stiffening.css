@@ -2,6 +2,7 @@
 .trade { min-height: 6.2rem; padding: 0.8rem 1rem; border-radius: 0.7rem; background: var(--raised) }
 .gain { --tone: var(--good) }
 .cost { --tone: var(--costly) }
+.hopeless { --tone: var(--lost) }
 .amount { margin: 0.1rem 0 0.4rem; font-size: 1.6rem; font-weight: 600; line-height: 1.25; color: var(--tone) }
 .amount small { display: inline-block; font-size: 0.9rem; font-weight: 400; color: var(--chalk) }
 .bar { position: relative; height: 0.5rem; border-radius: 0.25rem; background: var(--well) }

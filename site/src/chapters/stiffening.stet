@@ -84,7 +84,7 @@ fn full_lift_newtons(spring: Stiffness) -> Int {
 view Gain(jump: Rpm?, first_jump: Rpm?) {
   <p class="caption">"What it buys: the follower jumps at"</p>
   if design.cam.law == :ramp {
-    <p class="amount">"any speed " <small>"No spring can cure an impact."</small></p>
+    <p class="amount hopeless">"any speed " <small>"No spring can cure an impact."</small></p>
   } else if jump is some(now) and first_jump is some(before) {
     <Change now={now} before={before} unit="rpm"/>
   } else {

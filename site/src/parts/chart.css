@@ -33,6 +33,9 @@ path { fill: none; vector-effect: non-scaling-stroke; stroke-linejoin: round }
 .impact { position: absolute; width: 2px; margin-left: -1px; background: var(--impact); color: var(--impact) }
 .impact::before { content: ""; position: absolute; left: -5px; border: 6px solid transparent }
 .impact span { position: absolute; left: 9px; font-size: 0.7rem; font-weight: 600 }
+
+/* One label is enough for each direction, and more would overlap. */
+.impact-upward ~ .impact-upward span, .impact-downward ~ .impact-downward span { display: none }
 .impact .before { left: auto; right: 9px }
 .impact-upward, .impact-upward span { top: 0 }
 .impact-downward, .impact-downward span { bottom: 0 }

@@ -12,5 +12,6 @@
 .law-picker button[aria-pressed="true"] { background: var(--chalk); color: var(--well) }
 
 @media (max-width: 50rem) {
+  :global(.two-up) > .slider > * { grid-column: 1 / -1 }
   .timing { grid-template-columns: repeat(2, minmax(0, 1fr)); column-gap: 1.25rem }
 }

@@ -4,3 +4,10 @@
 .key-lost::before { height: 0.6rem; background: var(--lost) }
 .key-flight::before { height: 2px; background: var(--follower) }
 .key-ghost::before { border-top: 2px dashed var(--faint) }
+
+/* A smaller machine lets a phone show a slider and the charts that it changes at the same time. */
+@media (max-width: 50rem) {
+  div.bench-machine { grid-template-columns: min(45%, 13rem) minmax(0, 1fr); grid-template-rows: 1fr 1fr; align-items: end }
+  .bench-machine > :global(.rig) { grid-row: span 2 }
+  .bench-machine .caption { align-self: start }
+}

@@ -1,0 +1,20 @@
+import test_tabs { css }
+import ./chapters/reading { control, open_still }
+
+with test_tabs
+
+test "the whole essay fits a phone and a tablet" {
+  tab = open_still()
+  tab.click(css(".law-ramp"))
+  tab.click("Show it anyway")
+  tab.type(control("reshaping", "Rise"), "330")
+  for width in [340, 390, 820] {
+    tab.resize(width, 800)
+    expect not tab.overflows_horizontally(css("html"))
+  }
+}
+
+test "nothing that a restless reader does makes the page panic" {
+  set_time_limit(120s)
+  open_still().run_random_steps(30)
+}
