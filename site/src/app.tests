@@ -1,4 +1,4 @@
-import test_tabs { css }
+import test_tabs { css, wait }
 import ./chapters/reading { control, open_still }
 
 with test_tabs
@@ -8,6 +8,7 @@ test "the whole essay fits a phone and a tablet" {
   tab.click(css(".law-ramp"))
   tab.click("Show it anyway")
   tab.type(control("reshaping", "Rise"), "330")
+  wait(300ms)
   for width in [340, 390, 820] {
     tab.resize(width, 800)
     expect not tab.overflows_horizontally(css("html"))

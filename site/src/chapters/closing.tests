@@ -1,4 +1,4 @@
-import test_tabs { BrowserTab, css }
+import test_tabs { BrowserTab, css, wait }
 import ./reading { control, open_still }
 
 with test_tabs
@@ -11,6 +11,7 @@ fn column(tab: BrowserTab, number: Int) -> List<Text> {
 test "the table compares the laws on the reader's timing, and keeps the answer until it's earned" {
   tab = open_still()
   tab.type(control("reshaping", "Rise"), "45")
+  wait(300ms)
   expect column(tab, 2) == ["160 mm/s", "320 mm/s", "251 mm/s", "300 mm/s", "320 mm/s"]
   expect column(tab, 3) == ["impact", "5.12 m/s²", "6.32 m/s²", "7.39 m/s²", "8.04 m/s²"]
   expect column(tab, 4) == List<Text>.filled(5, "Guess first")

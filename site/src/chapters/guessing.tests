@@ -77,3 +77,14 @@ test "taking the slider stops the run" {
   expect tab.value(control("guessing", "Machine speed")) == "200"
   expect verdict(tab) == "Contact fails at 317 rpm."
 }
+
+test "the guess is about the cam as the reader left it" {
+  tab = open_still()
+  tab.type(control("reshaping", "Rise"), "70")
+  tab.type(control("reshaping", "Rise"), "45")
+  wait(300ms)
+  expect tab.has_text(css(".question"), "Cycloidal cam, rising in 45° and returning in 120°")
+  tab.click("Just show me")
+  wait(1s)
+  expect verdict(tab) == "Contact fails at 159 rpm."
+}

@@ -10,8 +10,8 @@ import ../rules/timing
 
 pub view Reshaping() {
   live turning = shaft("reshaping", chart_rpm, first_degree: 30)
-  live turn = design.cam.turn()
-  live first_turn = Cam { law: design.cam.law, timing: timing.usual }.turn()
+  live turn = design.draft.turn()
+  live first_turn = Cam { law: design.draft.law, timing: timing.usual }.turn()
   live plots = [
     motion_plots.lift(@turn, @first_turn),
     motion_plots.speed(@turn, @first_turn),
@@ -35,10 +35,10 @@ pub view Reshaping() {
     </div>
     <figure class="panel dark bench">
       <div class="row">
-        <LawPicker chosen={design.cam.law} on.pick={design.choose_law(value)}/>
+        <LawPicker chosen={design.draft.law} on.pick={design.choose_law(value)}/>
         <button
           class="ghost end"
-          disabled={design.cam.timing == timing.usual}
+          disabled={design.draft.timing == timing.usual}
           on.click={design.retime(timing.usual)}
         >
           "Reset the timing"
@@ -48,7 +48,7 @@ pub view Reshaping() {
         <Dial
           turn={@turn}
           earlier={@first_turn}
-          shares={design.cam.timing}
+          shares={design.draft.timing}
           step={@turning.step}
           on.retime={design.retime(value)}
         />
@@ -57,7 +57,7 @@ pub view Reshaping() {
       <div class="bench-charts">
         <AdjustableCharts
           plots={@plots}
-          shares={design.cam.timing}
+          shares={design.draft.timing}
           step={@turning.step}
           on.retime={design.retime(value)}
         />
@@ -65,10 +65,10 @@ pub view Reshaping() {
           "At one turn a second. The dashed curves are the timing that you started with."
         </p>
       </div>
-      <TimingSliders shares={design.cam.timing} on.retime={design.retime(value)}/>
+      <TimingSliders shares={design.draft.timing} on.retime={design.retime(value)}/>
     </figure>
     <div class="prose">
-      <p class="finding" role="status">{finding(design.cam)}</p>
+      <p class="finding" role="status">{finding(design.draft)}</p>
       <p>
         "Half the angle means twice the speed, reached in half the time. That's "
         <b>"four times"</b>

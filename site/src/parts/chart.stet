@@ -92,7 +92,9 @@ view Chart(plot: Plot, shares: Timing) {
           />
         }
         for curve in plot.traces {
-          <path class="area area-{curve.pen.name}" d={curve.area(scale)}/>
+          if curve.pen is :main | :pull {
+            <path class="area-{curve.pen.name}" d={curve.area(scale)}/>
+          }
           <path class="line line-{curve.pen.name}" d={curve.line(scale)}/>
         }
       </svg>
