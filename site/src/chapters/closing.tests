@@ -17,6 +17,8 @@ test "the table compares the laws on the reader's timing, and keeps the answer u
   expect column(tab, 4) == List<Text>.filled(5, "Guess first")
   tab.click("Show it anyway")
   expect column(tab, 4) == ["any speed", "168 rpm", "185 rpm", "167 rpm", "159 rpm"]
+  expect column(tab, 5)
+    == ["as a blow", "in sudden steps", "in sudden steps", "gradually", "gradually"]
 }
 
 test "sorting by acceleration doesn't rank an impact as the gentlest" {

@@ -30,3 +30,10 @@ test "one law is chosen at a time" {
   expect tab.is_checked(control("laws", "Harmonic"))
   expect not tab.is_checked(control("laws", "Cycloidal"))
 }
+
+test "a sketch's dot is half way up at half time" {
+  tab = open_still()
+  tab.type(control("laws", "Cam angle"), "45")
+  dot = ".law-harmonic .sketch circle"
+  expect attribute(tab, dot, "cx") == "45" and attribute(tab, dot, "cy").starts_with("-16.6")
+}

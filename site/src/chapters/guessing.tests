@@ -28,6 +28,9 @@ test "contact is marked as lost just where the cam would have to pull" {
   expect flight[0].x == 45.5 and passes(flight, 95.5, 22.05)
   expect tab.texts(css("#guessing .summary")) == ["jumps by 2.0 mm", "peak: impact"]
   expect attribute(tab, "#guessing .impact", "aria-label") == "Impact at 116°"
+  tab.type(control("guessing", "Cam angle"), "96")
+  expect attribute(tab, "#guessing .follower", "transform").starts_with("translate(0 -64.0")
+  expect tab.texts(css("#guessing .gap-size")) == ["2.0 mm of air"]
 }
 
 const question = "At what speed will your follower leave the cam?"

@@ -69,3 +69,23 @@ test "a ramp's corners are flagged as impacts, and given no acceleration" {
   expect tab.texts(css("{chart} .summary")) == ["peak 1.28 m/s²"]
   expect tab.is_checked(control("laws", "Parabolic"))
 }
+
+test "each nudge of a slider starts from the timing as it is now" {
+  tab = open_still()
+  for label in ["Rise", "Hold", "Return"] { tab.press_in(control("reshaping", label), "right") }
+  expect shares(tab) == ["91°", "61°", "121°", "87°"]
+}
+
+test "the dial, its knob, the shading and the playhead all agree about angles" {
+  tab = open_still()
+  tab.type(control("reshaping", "Cam angle"), "45")
+  expect attribute(tab, ".dial .tip", "transform") == "rotate(45) translate(0 -52)"
+  expect attribute(tab, "#reshaping .playhead", "style").contains("12.5%")
+  expect attribute(tab, ".chart-lift .wash.phase-fall", "x") == "150"
+  expect attribute(tab, ".chart-lift .wash.phase-fall", "width") == "120"
+
+  // A 90° rise ends at three o'clock.
+  (dial, knob) = (tab.bounding_box(css(".dial")), tab.bounding_box(css(".dial .knob.phase-rise")))
+  expect knob.x > dial.x + 0.85 * dial.width
+  expect (knob.y + knob.height / 2.0).is_near(dial.y + dial.height / 2.0, 1.0)
+}
