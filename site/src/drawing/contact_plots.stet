@@ -21,6 +21,7 @@ pub fn height(machine: Machine) -> Plot {
 
 fn gap_summary(machine: Machine) -> Text {
   if machine.lost.is_empty() { return "stays on the cam" }
+  if not machine.repeats() { return "never settles: turn 1 shown" }
   gap = machine.widest_gap() / 1000.0
   if gap < 0.1 { "jumps by under 0.1 mm" } else { "jumps by {gap.to_fixed(1)} mm" }
 }

@@ -32,3 +32,13 @@ test "a jump that's too small to see is still called a jump" {
   expect height(Machine(cam, 376, 5)).summary == "jumps by under 0.1 mm"
   expect force(Machine(cam, 376, 5)).summary == "peak: impact"
 }
+
+test "a bounce that never settles says so, and shows the first throw" {
+  wild = Machine(cam_of(:cycloidal, 30, 60, 120), 800, 2)
+  expect height(wild).summary == "never settles: turn 1 shown"
+  expect drawn(height(wild), :flight)[0].x == 16.0
+}
+
+test "a stiff spring leaves room for an impact's arrow below zero" {
+  expect force(Machine(cam_of(:ramp, 90, 60, 120), 100, 24)).scale().depth(0.0) < 76.0
+}

@@ -67,7 +67,10 @@ pub fn Plot.scale(self) -> Scale {
     }
   }
 
-  Scale { low, high }
+  if @impacts.is_empty() { return Scale { low, high } }
+
+  // An impact's arrow starts at zero, and mustn't look small for lack of room.
+  Scale { low: min(low, -high / 3.0), high: max(high, -low / 2.0) }
 }
 
 // How far down the chart a value is, from 0 to 100.

@@ -14,8 +14,8 @@ const rounding_allowance = 1.0
 const most_turns_to_settle = 8
 
 // Where the follower is at each step of a turn. A flight can run on into the next turn, so this is
-// the first turn that ends as it began. Wild bouncing may never repeat, and then it's the last
-// tried.
+// the first turn that ends as it began. If the bouncing is too wild to settle, it's the very first
+// turn, which at least shows the throw.
 pub fn journey(turn: [Motion], rpm: Rpm, spring: Stiffness) -> List<Follower> {
   claim result.size == turn.size
   claim leaves_only_when_pulled(result, turn, rpm, spring)
@@ -24,13 +24,19 @@ pub fn journey(turn: [Motion], rpm: Rpm, spring: Stiffness) -> List<Follower> {
   }
 
   var start = Follower.riding
-  for _ in 1..most_turns_to_settle {
-    (_, end) = one_turn(start, turn, rpm, spring)
-    if end == start { break }
+  for _ in 0..most_turns_to_settle {
+    (path, end) = one_turn(start, turn, rpm, spring)
+    if end == start { return path }
     start = end
   }
 
-  one_turn(start, turn, rpm, spring).0
+  one_turn(:riding, turn, rpm, spring).0
+}
+
+// Whether the next turn would be the same as this one.
+pub fn repeats(path: [Follower], turn: [Motion], rpm: Rpm, spring: Stiffness) -> Bool {
+  last = turn.size - 1
+  path[last].advanced(turn[last], turn[0].lift, rpm, spring) == path[0]
 }
 
 spec fn leaves_only_when_pulled(path: [Follower], turn: [Motion], rpm: Int, spring: Int) -> Bool {

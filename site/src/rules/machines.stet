@@ -28,6 +28,8 @@ pub fn Machine.jump_speed(self) -> Rpm? { contact.jump_speed(@turn, @spring) }
 
 pub fn Machine.peak_load(self) -> Peak { contact.peak_load(@turn, @rpm, @spring) }
 
+pub fn Machine.repeats(self) -> Bool { flights.repeats(@journey, @turn, @rpm, @spring) }
+
 pub fn Machine.gap(self, step: Int) -> F64 { @journey[step].gap(@turn[step].lift) }
 
 pub fn Machine.follower_height(self, step: Int) -> F64 { F64(@turn[step].lift) + @gap(step) }
