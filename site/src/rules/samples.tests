@@ -1,13 +1,44 @@
 // Cams for the other tests to try.
 import ./cams { Cam }
 import ./laws { Law }
-import ./timing
+import ./timing { Dwell, Stroke, full_turn, shortest_stroke }
 
-pub fn cam_of(law: Law, rise: Int, hold: Int, fall: Int) -> Cam {
-  Cam { law, timing: timing.usual.resized(:fall, fall).resized(:hold, hold).resized(:rise, rise) }
+pub fn cam_of(law: Law, rise: Stroke, hold: Dwell, fall: Stroke) -> Cam {
+  require rise + hold + fall <= full_turn
+
+  // Each phase grows from its shortest, so none has to give way to another.
+  shortest = timing.usual.resized(:rise, 0).resized(:hold, 0).resized(:fall, 0)
+  shares = shortest.resized(:rise, rise).resized(:hold, hold).resized(:fall, fall)
+  expect (shares.rise, shares.hold, shares.fall) == (rise, hold, fall)
+  Cam { law, timing: shares }
 }
 
-// A test's parameter, from which any cam can be made.
-pub data AnyCam { law: Law, rise: timing.Stroke, hold: timing.Dwell, fall: timing.Stroke }
+// The degrees that are left once both strokes have their shortest.
+const spare = full_turn - 2 * shortest_stroke
 
-pub fn AnyCam.cam(self) -> Cam { cam_of(@law, @rise, @hold, @fall) }
+type Cut = Int where 0 <= it <= spare
+
+// A test's parameter, from which any cam can be made. Three cuts share the spare degrees among the
+// four phases.
+pub data AnyCam { law: Law, cuts: (Cut, Cut, Cut) }
+
+pub fn AnyCam.cam(self) -> Cam {
+  cuts = [@cuts.0, @cuts.1, @cuts.2].sorted()
+  cam_of(@law, shortest_stroke + cuts[0], cuts[1] - cuts[0], shortest_stroke + cuts[2] - cuts[1])
+}
+
+test "a long hold doesn't squeeze the return that was asked for" {
+  cam = cam_of(:ramp, 37, 282, 41)
+  expect (cam.timing.rise, cam.timing.hold, cam.timing.fall, cam.timing.rest) == (37, 282, 41, 0)
+  expect AnyCam { law: :ramp, cuts: (300, 7, 289) }.cam() == cam
+}
+
+test "any timing that the sliders make can be drawn" (changes: List<(u8, Dwell)>) {
+  var shares = timing.usual
+  for (choice, degrees) in changes {
+    shares = shares.resized(timing.adjustable[choice % 3], degrees)
+  }
+
+  cuts: (Cut, Cut, Cut) = (shares.end(:rise) - 30, shares.end(:hold) - 30, shares.end(:fall) - 60)
+  expect AnyCam { law: :ramp, cuts }.cam().timing == shares
+}
