@@ -60,6 +60,7 @@ spec fn is_joint(shares: Timing, step: Int) -> Bool {
 // The motion at each step of a turn.
 pub fn Cam.turn(self) -> List<Motion> {
   claim result.size == steps_a_turn
+  claim every step in 0..steps_a_turn { result[step] == @motion(step) }
 
   List.filled_by(steps_a_turn, step => @motion(step))
 }

@@ -71,7 +71,11 @@ pub fn lost_spans(turn: [Motion], rpm: Rpm, spring: Stiffness) -> List<Span> {
     covers(result, step) == would_have_to_pull(turn[step], rpm, spring)
   }
 
-  runs(turn.map(motion => is_lost(motion, rpm, spring)))
+  claim result.is_empty() == not pulls_anywhere(turn, rpm, spring)
+
+  spans = runs(turn.map(motion => is_lost(motion, rpm, spring)))
+  prove spans.is_empty() or covers(spans, spans[0].first)
+  spans
 }
 
 pub spec fn covers(spans: [Span], step: Int) -> Bool {

@@ -12,19 +12,31 @@ pub type Machine {
   pub readonly journey: List<Follower>,
 }
   claim @turn.size == cams.steps_a_turn and @journey.size == @turn.size
-  // The marks are never left over from another speed or spring.
+  // Nothing is ever left over from another cam, speed or spring.
+  claim @turn == @cam.turn()
+  claim identical(@journey, flights.journey(@turn, @rpm, @spring))
+  claim every span in @lost { 0 <= span.first <= span.last < @turn.size }
   claim every step in 0..@turn.size {
     contact.covers(@lost, step) == contact.would_have_to_pull(@turn[step], @rpm, @spring)
   }
+  claim @lost.is_empty() == not contact.pulls_anywhere(@turn, @rpm, @spring)
 
 pub fn Machine.new(cam: Cam, rpm: Rpm, spring: Stiffness) -> Machine {
+  claim result.cam == cam and result.rpm == rpm and result.spring == spring
+
   turn = cam.turn()
   lost = contact.lost_spans(turn, rpm, spring)
   journey = flights.journey(turn, rpm, spring)
   Machine { cam, rpm, spring, turn, lost, journey }
 }
 
-pub fn Machine.jump_speed(self) -> Rpm? { contact.jump_speed(@turn, @spring) }
+pub fn Machine.jump_speed(self) -> Rpm? {
+  claim every rpm in 1..=contact.top_speed {
+    contact.pulls_anywhere(@turn, rpm, @spring) == (result is some(lowest) and rpm >= lowest)
+  }
+
+  contact.jump_speed(@turn, @spring)
+}
 
 pub fn Machine.peak_load(self) -> Peak { contact.peak_load(@turn, @rpm, @spring) }
 

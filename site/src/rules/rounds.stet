@@ -15,8 +15,12 @@ pub type Round {
   pub readonly rpm: Rpm = idle_rpm,
   pub readonly is_speeding_up: Bool = true,
 }
+  // A guess is never judged by another cam's answer.
+  claim @jump_speed == contact.jump_speed(@cam.turn(), usual_spring)
 
 pub fn Round.new(cam: Cam, guess: Rpm?) -> Round {
+  claim result.cam == cam and result.guess == guess
+
   Round { cam, guess, jump_speed: contact.jump_speed(cam.turn(), usual_spring) }
 }
 
@@ -38,6 +42,10 @@ pub fn Round.set_speed(edit self, rpm: Rpm) {
 
 // The jump speed stays a secret until the machine has reached it, or the reader has taken over.
 pub fn Round.answer(self) -> Rpm? {
+  claim if result is not none or not @is_speeding_up {
+    result == contact.jump_speed(@cam.turn(), usual_spring)
+  }
+
   lowest = try @jump_speed
   if @is_speeding_up and @rpm < lowest { none } else { lowest }
 }
