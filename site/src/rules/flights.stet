@@ -17,10 +17,16 @@ const most_turns_to_settle = 8
 // the first turn that ends as it began. If the bouncing is too wild to settle, it's the very first
 // turn, which at least shows the throw.
 pub fn journey(turn: [Motion], rpm: Rpm, spring: Stiffness) -> List<Follower> {
+  require not turn.is_empty()
+
   claim result.size == turn.size
   claim leaves_only_when_pulled(result, turn, rpm, spring)
+  claim if repeats(result, turn, rpm, spring) returns is_settled {
+    is_unbroken(result, turn, rpm, spring, is_settled)
+  }
+
   claim if not contact.pulls_anywhere(turn, rpm, spring) {
-    every follower in result { follower is :riding }
+    repeats(result, turn, rpm, spring) and every follower in result { follower is :riding }
   }
 
   var start = Follower.riding
@@ -39,11 +45,43 @@ pub fn repeats(path: [Follower], turn: [Motion], rpm: Rpm, spring: Stiffness) ->
   path[last].advanced(turn[last], turn[0].lift, rpm, spring) == path[0]
 }
 
-spec fn leaves_only_when_pulled(path: [Follower], turn: [Motion], rpm: Int, spring: Int) -> Bool {
-  every step in 1..path.size {
-    path[step - 1] is :flying(_)
-      or (path[step] is not :riding) == would_have_to_pull(turn[step - 1], rpm, spring)
+// The step before the first is the last, since the page plays the turn over and over.
+pub spec fn leaves_only_when_pulled(
+  path: [Follower],
+  turn: [Motion],
+  rpm: Int,
+  spring: Int,
+) -> Bool {
+  path.size == turn.size and every step in 0..path.size {
+    before = if step == 0 { path.size - 1 } else { step - 1 }
+    path[step] is :riding
+      or path[before] is :flying(_)
+      or would_have_to_pull(turn[before], rpm, spring)
   }
+}
+
+// Each step follows from the one before. The first follows from the last too, unless the bouncing
+// never settles, and then the turn starts on the cam.
+pub spec fn is_unbroken(
+  path: [Follower],
+  turn: [Motion],
+  rpm: Int,
+  spring: Int,
+  is_settled: Bool,
+) -> Bool {
+  path.size == turn.size and every step in 0..path.size {
+    before = if step == 0 { path.size - 1 } else { step - 1 }
+    if step > 0 or is_settled {
+      can_follow(path[before], path[step], would_have_to_pull(turn[before], rpm, spring))
+    } else {
+      path[step] is :riding
+    }
+  }
+}
+
+// A flight can only end in a landing, and a follower on the cam leaves just when it needs a pull.
+spec fn can_follow(now: Follower, next: Follower, needs_pull: Bool) -> Bool {
+  (next is not :riding) == (now is :flying(_) or needs_pull)
 }
 
 // Returns the follower at each step, and at the start of the next turn.
@@ -53,8 +91,21 @@ fn one_turn(
   rpm: Rpm,
   spring: Stiffness,
 ) -> (List<Follower>, Follower) {
+  spec last = turn.size - 1
+  claim result.0.size == turn.size
+  claim every step in 1..turn.size {
+    can_follow(result.0[step - 1], result.0[step], would_have_to_pull(turn[step - 1], rpm, spring))
+  }
+
+  claim if last >= 0 {
+    identical(result.0[0], start)
+      and identical(result.1, result.0[last].advanced(turn[last], turn[0].lift, rpm, spring))
+  }
+
   var path = List<Follower>(), follower = start
   for step, motion in turn {
+    invariant identical(if step == 0 { follower } else { path[0] }, start)
+
     path.push(follower)
     follower = follower.advanced(motion, turn[(step + 1) % turn.size].lift, rpm, spring)
   }
@@ -69,7 +120,7 @@ fn Follower.advanced(
   rpm: Rpm,
   spring: Stiffness,
 ) -> Follower {
-  claim self is :flying(_) or (result is not :riding) == would_have_to_pull(motion, rpm, spring)
+  claim can_follow(self, result, would_have_to_pull(motion, rpm, spring))
 
   flight = match self {
     :flying(under_way) => under_way

@@ -20,6 +20,7 @@ pub type Machine {
     contact.covers(@lost, step) == contact.would_have_to_pull(@turn[step], @rpm, @spring)
   }
   claim @lost.is_empty() == not contact.pulls_anywhere(@turn, @rpm, @spring)
+  claim flights.leaves_only_when_pulled(@journey, @turn, @rpm, @spring)
 
 pub fn Machine.new(cam: Cam, rpm: Rpm, spring: Stiffness) -> Machine {
   claim result.cam == cam and result.rpm == rpm and result.spring == spring
@@ -40,7 +41,11 @@ pub fn Machine.jump_speed(self) -> Rpm? {
 
 pub fn Machine.peak_load(self) -> Peak { contact.peak_load(@turn, @rpm, @spring) }
 
-pub fn Machine.repeats(self) -> Bool { flights.repeats(@journey, @turn, @rpm, @spring) }
+pub fn Machine.repeats(self) -> Bool {
+  claim flights.is_unbroken(@journey, @turn, @rpm, @spring, result)
+
+  flights.repeats(@journey, @turn, @rpm, @spring)
+}
 
 pub fn Machine.gap(self, step: Int) -> F64 { @journey[step].gap(@turn[step].lift) }
 

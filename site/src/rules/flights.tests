@@ -1,0 +1,45 @@
+import ./samples { AnyCam, cam_of }
+
+// No cam on the page slows its follower in the last half degree, so this one is turned on its
+// shaft.
+test "a pull in the turn's last step throws the follower into the next turn" {
+  ramp = cam_of(:ramp, 90, 60, 120).turn()
+  turn = List.filled_by(720, step => ramp[(step + 181) % 720])
+  path = journey(turn, 300, 4)
+  expect repeats(path, turn, 300, 4)
+  expect path[719] is :riding and path[0] is :flying(_) and path[46] is :landing
+}
+
+// The height in micrometers some steps after a throw, worked out in one go and in seconds.
+fn modeled_height(thrown: Motion, steps: Int, rpm: Int, spring: Int) -> F64 {
+  seconds = F64(steps) / (12.0 * F64(rpm))
+  frequency = (500.0 * F64(spring)).sqrt()
+  squeeze = F64(thrown.lift) + 10_000.0
+  reach = F64(thrown.velocity.before) * F64(rpm) / 60.0 / frequency
+  squeeze.hypot(reach) * (frequency * seconds - reach.atan2(squeeze)).cos() - 10_000.0
+}
+
+test "a flight swings on its spring, and lands as soon as it meets the cam" (
+  drawn: AnyCam,
+  rpm: Rpm,
+  spring: Stiffness,
+) {
+  turn = drawn.cam().turn()
+  path = journey(turn, rpm, spring)
+
+  // A second lap takes in a flight that runs on past 360°.
+  laps = if repeats(path, turn, rpm, spring) { 2 } else { 1 }
+  var touched = path.find_where(follower => follower is not :flying(_)) else panic("it never lands")
+  for step in (touched + 1)..(laps * 720) {
+    height = modeled_height(turn[touched % 720], step - touched, rpm, spring)
+    depth = F64(turn[step % 720].lift) - height
+    match path[step % 720] {
+      :flying(flight) => expect flight.height.is_near(height, 0.001) and depth < 1.001
+      :landing => {
+        expect depth > 0.999
+        touched = step
+      }
+      :riding => touched = step
+    }
+  }
+}
