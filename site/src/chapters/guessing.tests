@@ -91,3 +91,21 @@ test "the guess is about the cam as the reader left it" {
   wait(1s)
   expect verdict(tab) == "Contact fails at 159 rpm."
 }
+
+// At 490 rpm the ramp lets go at 653 mm/s with 30 mm of squeeze. The follower is back in
+// 2 × atan(653 / √2000 / 30) / √2000 = 20.3 ms, which is 59.6°, just as the hold ends.
+test "a landing on a ramp's top corner shows both the blow and the second throw" {
+  tab = open_still()
+  tab.click(css(".law-ramp"))
+  tab.click("Just show me")
+  tab.type(control("guessing", "Machine speed"), "490")
+  for direction in ["upward", "downward"] {
+    expect tab.count(css("#guessing .impact-{direction}[aria-label='Impact at 150°']")) == 1
+  }
+
+  expect not curve(tab, "#guessing .chart-force").any(point => point.x == 150.0)
+  tab.type(control("guessing", "Cam angle"), "149")
+  expect tab.count(css("#guessing .flash")) == 0
+  tab.type(control("guessing", "Cam angle"), "150")
+  expect attribute(tab, "#guessing .flash", "opacity") == "1"
+}

@@ -4,7 +4,7 @@ import ../rules/contact
 import ../rules/machines { Machine }
 import ./motion_plots { lift_trace, trace }
 import ./outline { Point, degrees_at }
-import ./plots { Impact, Pen, Plot, Scale, Trace }
+import ./plots { Pen, Plot, Scale, Trace }
 import ./units
 
 pub fn height(machine: Machine) -> Plot {
@@ -47,7 +47,7 @@ pub fn force(machine: Machine) -> Plot {
       trace(:main, steps, step => push(machine, step), units.newtons),
       trace(:pull, steps, step => missing_pull(machine, step), units.newtons),
     ],
-    impacts: blows(machine),
+    impacts: machine.blows(),
     lost: machine.lost,
   }
 }
@@ -86,15 +86,4 @@ fn missing_pull(machine: Machine, step: Int) -> Sides? {
 fn needed(machine: Machine, step: Int) -> Sides? {
   :finite(sides) = contact.force(machine.turn[step], machine.rpm, machine.spring) else return none
   sides
-}
-
-fn blows(machine: Machine) -> List<Impact> {
-  var found = List<Impact>()
-  for step, motion in machine.turn {
-    if not machine.is_struck(step) { continue }
-    is_let_go = machine.journey[step] is :riding and motion.acceleration == :impact(:downward)
-    found.push(Impact { step, direction: if is_let_go { :downward } else { :upward } })
-  }
-
-  found
 }

@@ -1,7 +1,7 @@
 // The charts of the motion that a cam asks for, each with the ghost of an earlier cam.
-import ../rules/cams { Motion, Sides }
+import ../rules/cams { Impact, Motion, Sides }
 import ./outline { Point, degrees_at }
-import ./plots { Impact, Pen, Plot, Scale, Trace }
+import ./plots { Pen, Plot, Scale, Trace }
 import ./units
 
 // The numbers are for one turn a second.

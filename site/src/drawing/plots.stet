@@ -1,5 +1,5 @@
 // What a chart shows. A point's x is the cam's angle in degrees, and its y is in the chart's unit.
-import ../rules/cams { Direction }
+import ../rules/cams { Impact }
 import ../rules/contact { Span }
 import ./outline { Point }
 
@@ -20,8 +20,6 @@ pub type Pen = ghost | main | flight | pull
 
 // A curve that may have breaks in it.
 pub data Trace { key pen: Pen, strokes: List<List<Point>> }
-
-pub data Impact { key step: Int, direction: Direction }
 
 // Joins up the points, and leaves a break at each none.
 pub fn Trace.new(pen: Pen, points: [Point?]) -> Trace {

@@ -99,7 +99,7 @@ view Chart(plot: Plot, shares: Timing) {
         }
       </svg>
       // An impact's arrow runs off the chart, whatever the scale.
-      for impact in plot.impacts {
+      for impact in plot.impacts key (impact.step, impact.direction) {
         zero = scale.depth(0.0)
         <span
           class="impact impact-{impact.direction.name}"

@@ -28,7 +28,7 @@ pub view Rig(machine: Machine, step: Int) {
       stroke-width={0.6 * F64(machine.spring).sqrt()}
     />
     <path class="frame" d="M-38,{frame_y}h34v-14h-34ZM4,{frame_y}h34v-14h-34Z"/>
-    if steps_since_impact(machine, step) is some(age) {
+    if machine.steps_since_blow(step, flash_steps) is some(age) {
       <path
         class="flash"
         d={outline.starburst(11.0)}
@@ -43,14 +43,6 @@ pub view Rig(machine: Machine, step: Int) {
       </text>
     }
   </svg>
-}
-
-fn steps_since_impact(machine: Machine, step: Int) -> Int? {
-  for age in 0..flash_steps {
-    if machine.is_struck((step - age).floor_mod(machine.turn.size)) { return age }
-  }
-
-  none
 }
 
 // This is a view of its own so that it isn't worked out again at every frame.

@@ -25,6 +25,8 @@ pub data Sides { before: Int, after: Int }
 pub type Acceleration = finite(Sides) | impact(Direction)
 pub type Direction = upward | downward
 
+pub data Impact { step: Int, direction: Direction }
+
 pub type Motion {
   pub readonly lift: Lift,
   pub readonly velocity: Sides,

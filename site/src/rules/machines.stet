@@ -1,5 +1,5 @@
 // A cam with its spring, at one speed, and all that the figures show about it.
-import ./cams { Cam, Motion, Peak }
+import ./cams { Cam, Direction, Impact, Motion, Peak, Step }
 import ./contact { Rpm, Span, Stiffness }
 import ./flights { Follower }
 
@@ -55,11 +55,75 @@ pub fn Machine.widest_gap(self) -> F64 {
   List.filled_by(@turn.size, step => @gap(step)).max() else 0.0
 }
 
-// A follower that flies over one of the cam's corners isn't struck by it.
-pub fn Machine.is_struck(self, step: Int) -> Bool {
+// The brief's rule, for the follower itself: its velocity changes at once when it lands, and when
+// it's on the cam at a corner. A corner that it flies over does nothing to it.
+pub spec fn Machine.is_jolted(self, step: Step, direction: Direction) -> Bool {
+  velocity = @turn[step].velocity
+  is_on_cam = @journey[step] is not :flying(_)
+  match direction {
+    :upward => @journey[step] is :landing or (is_on_cam and velocity.after > velocity.before)
+    :downward => is_on_cam and velocity.after < velocity.before
+  }
+}
+
+pub fn Machine.is_struck(self, step: Step) -> Bool {
+  claim result == (@is_jolted(step, :upward) or @is_jolted(step, :downward))
+
   match @journey[step] {
     :landing => true
     :riding => @turn[step].acceleration is :impact(_)
     :flying(_) => false
   }
+}
+
+// The impacts in a turn. A landing on a ramp's top corner is two, since the follower is caught and
+// at once let go again.
+pub fn Machine.blows(self) -> List<Impact> {
+  claim every blow in result {
+    0 <= blow.step < @turn.size and @is_jolted(blow.step, blow.direction)
+  }
+
+  claim every step in 0..@turn.size {
+    every direction: Direction {
+      if @is_jolted(step, direction) { result.has(Impact { step, direction }) }
+    }
+  }
+
+  var found = List<Impact>()
+  for step, motion in @turn {
+    if not @is_struck(step) { continue }
+    is_let_go = motion.acceleration == :impact(:downward)
+    if @journey[step] is :landing or not is_let_go {
+      found.push(Impact { step, direction: :upward })
+    }
+
+    if is_let_go { found.push(Impact { step, direction: :downward }) }
+  }
+
+  found
+}
+
+// How long ago the latest blow was, if that's fewer than `limit` steps.
+pub fn Machine.steps_since_blow(self, step: Step, limit: Step) -> Int? {
+  claim if result is some(age) { 0 <= age < limit and @is_struck((step - age).floor_mod(720)) }
+  claim every age in 0..(result else limit) { not @is_struck((step - age).floor_mod(720)) }
+
+  for age in 0..limit {
+    if @is_struck((step - age).floor_mod(@turn.size)) { return age }
+  }
+
+  none
+}
+
+// A follower never comes down unnoticed, even as one turn runs into the next.
+pub proof fn no_quiet_landing(machine: Machine, step: Step) {
+  spec next = if step == 719 { 0 } else { step + 1 }
+  claim if machine.journey[step] is :flying(_) and (machine.repeats() or next > 0) {
+    machine.journey[next] is :flying(_) or machine.is_struck(next)
+  }
+}
+
+// A machine that's being hammered is never given a load that its bearings might seem to stand.
+pub proof fn no_peak_load_when_struck(machine: Machine, step: Step) {
+  claim if machine.is_struck(step) { machine.peak_load() == :impact }
 }

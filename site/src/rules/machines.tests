@@ -38,3 +38,28 @@ test "a flight from a late return runs on into the next turn" {
 test "a flight that has barely begun doesn't land by a rounding error" {
   for rpm in 317..340 { expect landings(Machine(cams.usual, rpm, 4)).size == 1 }
 }
+
+fn ramp_blows(rise: Int, hold: Int, fall: Int, rpm: Rpm) -> List<(Int, Direction)> {
+  Machine(cam_of(:ramp, rise, hold, fall), rpm, 4).blows().map(blow => (blow.step, blow.direction))
+}
+
+test "a landing on a top corner is two blows, and a corner that's flown over is none" {
+  expect ramp_blows(90, 60, 120, 489)[2..4] == [(299, :upward), (300, :downward)]
+  expect ramp_blows(90, 60, 120, 490)[..4]
+    == [(0, :upward), (180, :downward), (300, :upward), (300, :downward)]
+  expect not ramp_blows(90, 60, 120, 492).any(((step, _)) => step == 300)
+}
+
+test "a landing on a bottom corner is one blow, even at 0°" {
+  expect ramp_blows(90, 60, 120, 704) == [(0, :upward), (180, :downward), (540, :upward)]
+  expect Machine(cam_of(:ramp, 200, 130, 30), 181, 4).journey[0] is :landing
+  expect ramp_blows(200, 130, 30, 181).filter(((step, _)) => step == 0) == [(0, :upward)]
+}
+
+// The page keys its arrows and marks by these, so one that came twice would blank the chart.
+test "blows and marks come once each, in order" (drawn: AnyCam, rpm: Rpm, spring: Stiffness) {
+  machine = Machine(drawn.cam(), rpm, spring)
+  places = machine.blows().map(blow => (blow.step, Int(blow.direction)))
+  for i in 1..places.size { expect places[i - 1] < places[i] }
+  for i in 1..machine.lost.size { expect machine.lost[i - 1].last + 1 < machine.lost[i].first }
+}
