@@ -24,3 +24,18 @@ test "a stiff spring isn't enough, but longer strokes fill the order" {
   expect tab.texts(css("#challenge .slider b"))
     == ["90°", "60°", "120°", "90°", "4 N/mm", "600 rpm"]
 }
+
+// With a 117° harmonic rise and 9 N/mm, the peak is 279.4 N at 604 rpm and 280.008 N at 605.
+test "the checklist and the chart agree at the edge of the load limit" {
+  tab = open_still()
+  tab.click(button("challenge", "Harmonic"))
+  tab.type(control("challenge", "Rise"), "117")
+  tab.type(control("challenge", "Spring stiffness"), "9")
+  tab.type(control("challenge", "Machine speed"), "604")
+  peak = css("#challenge .chart-force .summary")
+  expect tab.texts(peak) == ["peak: 280 N"] and tab.is_visible("Ship it!")
+
+  tab.type(control("challenge", "Machine speed"), "605")
+  expect tab.texts(peak) == ["peak: 281 N"] and tab.is_visible("Not yet")
+  expect tab.texts(css(".unmet")) == ["Peak of 280 N or less"]
+}

@@ -42,3 +42,9 @@ test "a bounce that never settles says so, and shows the first throw" {
 test "a stiff spring leaves room for an impact's arrow below zero" {
   expect force(Machine(cam_of(:ramp, 90, 60, 120), 100, 24)).scale().depth(0.0) < 76.0
 }
+
+test load_text {
+  :finite(279_000_001) => "280 N"
+  :finite(280_000_000) => "280 N"
+  :finite(280_000_001) => "281 N"
+}

@@ -107,6 +107,17 @@ pub type Peak = finite(Int) | impact
 
 pub fn peak_acceleration(turn: [Motion]) -> Peak {
   claim (result == :impact) == turn.any(motion => motion.velocity.before != motion.velocity.after)
+  claim if result is :finite(most) {
+    if turn.is_empty() {
+      most == 0
+    } else {
+      any motion in turn { harder_side(motion) == most }
+    }
+  }
+
+  claim if result is :finite(most) {
+    every motion in turn { harder_side(motion) is some(size) and size <= most }
+  }
 
   var peak = 0
   for motion in turn {
@@ -115,6 +126,12 @@ pub fn peak_acceleration(turn: [Motion]) -> Peak {
   }
 
   :finite(peak)
+}
+
+// The size of a step's acceleration, up or down, on whichever side it's greater.
+spec fn harder_side(motion: Motion) -> Int? {
+  :finite(sides) = motion.acceleration else return none
+  max(max(sides.before, sides.after), -min(sides.before, sides.after))
 }
 
 pub fn peak_velocity(turn: [Motion]) -> Int {

@@ -31,12 +31,30 @@ pub spec fn would_have_to_pull(motion: Motion, rpm: Int, spring: Int) -> Bool {
   }
 }
 
+// Stiffness × squeeze + mass × acceleration, rounded down to a micronewton.
+spec fn load(lift: Int, acceleration: Int, rpm: Int, spring: Int) -> Int {
+  (3600 * 1000 * spring * (10_000 + lift) + 2 * acceleration * rpm * rpm).floor_div(3600)
+}
+
+// A step's load on whichever side it's greater, or none at an impact.
+pub spec fn greater_load(motion: Motion, rpm: Int, spring: Int) -> Int? {
+  :finite(sides) = motion.acceleration else return none
+  max(load(motion.lift, sides.before, rpm, spring), load(motion.lift, sides.after, rpm, spring))
+}
+
 pub fn spring_force(lift: Int, spring: Stiffness) -> Int {
   spring * (preload_squeeze + lift) * 1000
 }
 
 // The force that the cam would need to keep the follower on its outline.
 pub fn force(motion: Motion, rpm: Rpm, spring: Stiffness) -> Force {
+  claim match result {
+    :impact(direction) => motion.acceleration == :impact(direction)
+    :finite(felt) => motion.acceleration is :finite(sides)
+      and felt.before == load(motion.lift, sides.before, rpm, spring)
+      and felt.after == load(motion.lift, sides.after, rpm, spring)
+  }
+
   match motion.acceleration {
     :impact(direction) => :impact(direction)
     :finite(sides) => {
@@ -159,8 +177,25 @@ pub fn peak_load(turn: [Motion], rpm: Rpm, spring: Stiffness) -> Peak {
     }
   }
 
+  claim if result is :finite(most) {
+    every motion in turn {
+      greater_load(motion, rpm, spring) is some(felt) and felt <= most
+    }
+  }
+
+  // The peak is a load that the cam really feels.
+  claim if result is :finite(most) and not turn.is_empty() {
+    any motion in turn { greater_load(motion, rpm, spring) == most }
+  }
+
   var peak = 0
-  for motion in turn {
+  for step, motion in turn {
+    invariant if step == 0 {
+      peak == 0
+    } else {
+      any done in 0..step { greater_load(turn[done], rpm, spring) == peak }
+    }
+
     if is_lost(motion, rpm, spring) { return :impact }
     :finite(sides) = force(motion, rpm, spring) else return :impact
     peak = max(peak, max(sides.before, sides.after))

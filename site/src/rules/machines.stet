@@ -39,7 +39,13 @@ pub fn Machine.jump_speed(self) -> Rpm? {
   contact.jump_speed(@turn, @spring)
 }
 
-pub fn Machine.peak_load(self) -> Peak { contact.peak_load(@turn, @rpm, @spring) }
+pub fn Machine.peak_load(self) -> Peak {
+  claim if result is :finite(most) {
+    any motion in @turn { contact.greater_load(motion, @rpm, @spring) == most }
+  }
+
+  contact.peak_load(@turn, @rpm, @spring)
+}
 
 pub fn Machine.repeats(self) -> Bool {
   claim flights.is_unbroken(@journey, @turn, @rpm, @spring, result)

@@ -19,7 +19,24 @@ pub fn Goal.label(self) -> Text {
   }
 }
 
+// What the customer asked for, with the numbers written out.
+spec fn is_as_ordered(goal: Goal, machine: Machine) -> Bool {
+  keeps_contact = not contact.pulls_anywhere(machine.turn, machine.rpm, machine.spring)
+  match goal {
+    :speed => machine.rpm >= 600
+    :hold => machine.cam.timing.hold >= 60
+    :rest => machine.cam.timing.rest >= 40
+    :contact => keeps_contact
+    :load => keeps_contact and every motion in machine.turn {
+      contact.greater_load(motion, machine.rpm, machine.spring) is some(felt)
+        and felt <= 280_000_000
+    }
+  }
+}
+
 pub fn Goal.is_met(self, machine: Machine) -> Bool {
+  claim result == is_as_ordered(self, machine)
+
   match self {
     :speed => machine.rpm >= wanted_rpm
     :hold => machine.cam.timing.hold >= least_hold
@@ -30,6 +47,8 @@ pub fn Goal.is_met(self, machine: Machine) -> Bool {
 }
 
 pub fn is_filled(machine: Machine) -> Bool {
+  claim result == every goal: Goal { is_as_ordered(goal, machine) }
+
   // Nobody is congratulated on a cam that would hammer.
   claim if result {
     not contact.pulls_anywhere(machine.turn, machine.rpm, machine.spring)
