@@ -40,7 +40,14 @@ data Side { lift: Int, velocity: Int = 0, acceleration: Int = 0 }
 
 pub fn Cam.motion(self, step: Step) -> Motion {
   // Each of a ramp's corners is an impact, even where a hold or a rest has shrunk to nothing.
-  claim if @law == :ramp and is_joint(@timing, step) { result.acceleration is :impact(_) }
+  claim if @law == :ramp {
+    (result.acceleration is :impact(_)) == is_joint(@timing, step)
+  }
+
+  claim if @law == :ramp {
+    (result.acceleration == :impact(:downward))
+      == (step == 2 * @timing.start(:hold) or step == 2 * @timing.start(:fall))
+  }
 
   // What comes just before the start of a turn is the end of the last one.
   before = @side(if step == 0 { steps_a_turn } else { step }, is_after: false)

@@ -55,3 +55,28 @@ test "from each step to the next, the lift changes by what the velocity says" (d
     expect (next.lift - motion.lift - traveled).abs() <= 2
   }
 }
+
+// Steps are only compared with themselves to find an impact, so this looks for a jump in velocity
+// that falls between two. A stroke's motion depends on just its law and length, and all are tried.
+test "the acceleration accounts for every change of velocity that isn't an impact" {
+  for law in Law.all {
+    for rise in 30..=330 {
+      turn = cam_of(law, rise, 0, 360 - rise).turn()
+      for step, motion in turn {
+        next = turn[(step + 1) % steps_a_turn]
+        gained = next.velocity.before - motion.velocity.after
+        if motion.acceleration is :finite(from) and next.acceleration is :finite(to) {
+          // An average of the two ends is a little off, most of all on a 30° polynomial.
+          allowed = 2 + 70 * 30.pow(4) / min(rise, 360 - rise).pow(4)
+          expect (gained - (from.after + to.before) / 2 / steps_a_turn).abs() <= allowed
+        } else {
+          expect law == :ramp and gained == 0
+        }
+      }
+
+      // So a smooth stroke meets a hold or a rest without a corner too.
+      still = Sides { before: 0, after: 0 }
+      expect law == :ramp or (turn[0].velocity == still and turn[2 * rise].velocity == still)
+    }
+  }
+}

@@ -133,3 +133,8 @@ pub proof fn no_quiet_landing(machine: Machine, step: Step) {
 pub proof fn no_peak_load_when_struck(machine: Machine, step: Step) {
   claim if machine.is_struck(step) { machine.peak_load() == :impact }
 }
+
+// The page says "any speed" of a ramp without working it out.
+pub proof fn ramp_always_jumps(machine: Machine) {
+  claim if machine.cam.law == :ramp { contact.covers(machine.lost, 2 * machine.cam.timing.rise) }
+}
