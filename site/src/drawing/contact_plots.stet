@@ -1,5 +1,5 @@
 // The charts of what happens between a cam and its follower at speed.
-import ../rules/cams { Peak, Sides }
+import ../rules/cams { Peak, Sides, Step }
 import ../rules/contact
 import ../rules/machines { Machine }
 import ./motion_plots { lift_trace, trace }
@@ -8,6 +8,9 @@ import ./plots { Pen, Plot, Scale, Trace }
 import ./units
 
 pub fn height(machine: Machine) -> Plot {
+  claim result.lost == machine.lost
+  claim (result.summary == "stays on the cam") == machine.lost.is_empty()
+
   Plot {
     name: "height",
     title: "Follower height",
@@ -36,6 +39,9 @@ fn flight_point(machine: Machine, step: Int) -> Point? {
 }
 
 pub fn force(machine: Machine) -> Plot {
+  claim result.lost == machine.lost and result.impacts == machine.blows()
+  claim if machine.peak_load() == :impact { result.summary == "peak: impact" }
+
   steps = machine.turn.size
   Plot {
     name: "force",
@@ -54,6 +60,8 @@ pub fn force(machine: Machine) -> Plot {
 
 // The ghost is the force that the earlier machine needed, so its dip below zero still shows.
 pub fn force_compared(machine: Machine, earlier: Machine) -> Plot {
+  claim result.lost == machine.lost and result.impacts == machine.blows()
+
   var plot = force(machine)
   ghost = trace(:ghost, earlier.turn.size, step => needed(earlier, step), units.newtons)
   plot.traces.insert(0, ghost)
@@ -69,7 +77,10 @@ pub fn load_text(load: Peak) -> Text {
 }
 
 // What the cam really feels, or none at an impact.
-fn push(machine: Machine, step: Int) -> Sides? {
+fn push(machine: Machine, step: Step) -> Sides? {
+  claim (result is none) == machine.is_struck(step)
+  claim if result is some(felt) { felt.before >= 0 and felt.after >= 0 }
+
   if machine.is_struck(step) { return none }
   if machine.journey[step] is :flying(_) { return Sides { before: 0, after: 0 } }
   sides = try needed(machine, step)
@@ -77,7 +88,10 @@ fn push(machine: Machine, step: Int) -> Sides? {
 }
 
 // The pull that would have kept the follower on the cam.
-fn missing_pull(machine: Machine, step: Int) -> Sides? {
+fn missing_pull(machine: Machine, step: Step) -> Sides? {
+  claim (result is not none)
+    == (contact.covers(machine.lost, step) and machine.turn[step].acceleration is :finite(_))
+
   sides = try needed(machine, step)
   if sides.before >= 0 and sides.after >= 0 { return none }
   Sides { before: min(sides.before, 0), after: min(sides.after, 0) }

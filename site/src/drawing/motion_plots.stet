@@ -30,6 +30,9 @@ pub fn speed(turn: [Motion], earlier: [Motion]) -> Plot {
 }
 
 pub fn acceleration(turn: [Motion], earlier: [Motion]) -> Plot {
+  claim are_corners(result.impacts, turn)
+  claim if not result.impacts.is_empty() { result.summary == "impact: no finite peak" }
+
   Plot {
     name: "acceleration",
     title: "Acceleration",
@@ -91,7 +94,21 @@ pub fn trace(pen: Pen, steps: Int, sides_at: fn(Int) -> Sides?, to_unit: fn(Int)
   Trace(pen, points)
 }
 
+// There's an arrow at each abrupt change of velocity, which points its way, and there are no
+// others.
+spec fn are_corners(arrows: [Impact], turn: [Motion]) -> Bool {
+  are_real = every arrow in arrows {
+    0 <= arrow.step < turn.size and turn[arrow.step].acceleration == :impact(arrow.direction)
+  }
+
+  are_real and every step, motion in turn {
+    motion.velocity.before == motion.velocity.after or any arrow in arrows { arrow.step == step }
+  }
+}
+
 fn corners(turn: [Motion]) -> List<Impact> {
+  claim are_corners(result, turn)
+
   var found = List<Impact>()
   for step, motion in turn {
     if motion.acceleration is :impact(direction) { found.push(Impact { step, direction }) }
