@@ -39,3 +39,16 @@ test "the checklist and the chart agree at the edge of the load limit" {
   expect tab.texts(peak) == ["peak: 281 N"] and tab.is_visible("Not yet")
   expect tab.texts(css(".unmet")) == ["Peak of 280 N or less"]
 }
+
+test "a flight that outlasts the turn has no landing to point at, but is still flagged" {
+  tab = open_still()
+  tab.type(control("challenge", "Rise"), "30")
+  tab.type(control("challenge", "Spring stiffness"), "2")
+  tab.type(control("challenge", "Machine speed"), "800")
+  expect tab.texts(css("#challenge .summary")) == ["never settles: turn 1 shown", "peak: impact"]
+  expect tab.count(css("#challenge .impact")) == 0
+  expect tab.texts(css(".alarming")) == ["peak: impact"]
+
+  tab.type(control("challenge", "Machine speed"), "10")
+  expect tab.count(css(".alarming")) == 0
+}

@@ -52,7 +52,7 @@ test "a ramp's corners are flagged as impacts, and given no acceleration" {
   tab.click(css(".law-ramp"))
   chart = "#reshaping .chart-acceleration"
   expect tab.texts(css("{chart} .summary")) == ["impact: no finite peak"]
-  expect tab.count(css("{chart} .impact")) == 4
+  expect tab.count(css("{chart} .impact")) == 4 and tab.count(css("{chart} .alarming")) == 1
 
   line = curve(tab, chart)
   frame = tab.bounding_box(css("{chart} svg"))

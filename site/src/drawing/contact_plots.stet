@@ -41,13 +41,16 @@ fn flight_point(machine: Machine, step: Int) -> Point? {
 pub fn force(machine: Machine) -> Plot {
   claim result.lost == machine.lost and result.impacts == machine.blows()
   claim if machine.peak_load() == :impact { result.summary == "peak: impact" }
+  claim result.is_alarming == (machine.peak_load() == :impact)
 
+  peak = machine.peak_load()
   steps = machine.turn.size
   Plot {
     name: "force",
     title: "Force on the cam",
     unit: "N",
-    summary: "peak: {load_text(machine.peak_load())}",
+    summary: "peak: {load_text(peak)}",
+    is_alarming: peak == :impact,
     least_scale: Scale { low: -80.0, high: 250.0 },
     traces: [
       trace(:main, steps, step => push(machine, step), units.newtons),

@@ -33,6 +33,7 @@ pub fn acceleration(turn: [Motion], earlier: [Motion]) -> Plot {
   claim are_corners(result.impacts, turn)
   claim if not result.impacts.is_empty() { result.summary == "impact: no finite peak" }
 
+  impacts = corners(turn)
   Plot {
     name: "acceleration",
     title: "Acceleration",
@@ -41,9 +42,10 @@ pub fn acceleration(turn: [Motion], earlier: [Motion]) -> Plot {
       :finite(peak) => "peak {acceleration_text(peak)}"
       :impact => "impact: no finite peak"
     },
+    is_alarming: not impacts.is_empty(),
     least_scale: Scale { low: -4.6, high: 4.6 },
     traces: [acceleration_trace(:ghost, earlier), acceleration_trace(:main, turn)],
-    impacts: corners(turn),
+    impacts,
   }
 }
 

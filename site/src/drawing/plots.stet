@@ -8,6 +8,8 @@ pub data Plot {
   title: Text,
   unit: Text,
   summary: Text,
+  // The summary tells of an impact. It has no arrow if it comes after the turn that's shown.
+  is_alarming: Bool = false,
   // The axis covers at least this much, so that a curve is seen to grow and shrink.
   least_scale: Scale,
   traces: List<Trace>,

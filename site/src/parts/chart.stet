@@ -55,7 +55,7 @@ view Chart(plot: Plot, shares: Timing) {
   <div class="chart chart-{plot.name}">
     <div class="heading">
       <span><b>{plot.title}</b> " in {plot.unit}"</span>
-      <span class="summary" class.alarming={not plot.impacts.is_empty()}>{plot.summary}</span>
+      <span class="summary" class.alarming={plot.is_alarming}>{plot.summary}</span>
     </div>
     <div class="paper">
       for tick in scale.ticks() {
