@@ -109,3 +109,19 @@ test "a landing on a ramp's top corner shows both the blow and the second throw"
   tab.type(control("guessing", "Cam angle"), "150")
   expect attribute(tab, "#guessing .flash", "opacity") == "1"
 }
+
+test "a ramp's marks have no width, and are still drawn at its two top corners" {
+  tab = open_still()
+  tab.click(css(".law-ramp"))
+  for edges in ["M90,0V100M90,0V100", "M150,0V100M150,0V100"] {
+    expect tab.count(css("#guessing .lost-edges[d='{edges}']")) == 2
+  }
+
+  // The corners are 62 mm from the shaft, at three o'clock and five o'clock.
+  for dot in ["M62.00,", "M31.00,53.69L31.00,53.69"] {
+    expect tab.count(css("#guessing .rig .lost[d^='{dot}']")) == 1
+  }
+
+  expect tab.count(css("#guessing .lost-edges")) == 4
+  expect tab.count(css("#guessing .rig .lost")) == 2
+}
