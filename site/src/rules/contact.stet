@@ -162,7 +162,7 @@ pub proof fn slower_or_stiffer_is_safe(
 // A designer is never sent looking for a fault where the follower is still or being driven upward.
 pub proof fn only_slowing_loses_contact(motion: Motion, rpm: Rpm, spring: Stiffness) {
   claim if motion.acceleration is :finite(sides) and sides.before >= 0 and sides.after >= 0 {
-    not is_lost(motion, rpm, spring)
+    not would_have_to_pull(motion, rpm, spring)
   }
 }
 

@@ -40,8 +40,13 @@ pub fn Machine.jump_speed(self) -> Rpm? {
 }
 
 pub fn Machine.peak_load(self) -> Peak {
+  spec has_corner = any motion in @turn { motion.acceleration is :impact(_) }
+  claim (result == :impact) == (has_corner or not @lost.is_empty())
   claim if result is :finite(most) {
-    any motion in @turn { contact.greater_load(motion, @rpm, @spring) == most }
+    (any motion in @turn { contact.greater_load(motion, @rpm, @spring) == most })
+      and every motion in @turn {
+        contact.greater_load(motion, @rpm, @spring) is some(felt) and felt <= most
+      }
   }
 
   contact.peak_load(@turn, @rpm, @spring)
@@ -53,7 +58,12 @@ pub fn Machine.repeats(self) -> Bool {
   flights.repeats(@journey, @turn, @rpm, @spring)
 }
 
-pub fn Machine.gap(self, step: Int) -> F64 { @journey[step].gap(@turn[step].lift) }
+pub fn Machine.gap(self, step: Int) -> F64 {
+  // No air is ever shown under the follower of a machine that has no marks.
+  claim if @lost.is_empty() or @journey[step] is not :flying(_) { result == 0.0 }
+
+  @journey[step].gap(@turn[step].lift)
+}
 
 pub fn Machine.follower_height(self, step: Int) -> F64 { F64(@turn[step].lift) + @gap(step) }
 
@@ -121,7 +131,7 @@ pub fn Machine.steps_since_blow(self, step: Step, limit: Step) -> Int? {
   none
 }
 
-// A follower never comes down unnoticed, even as one turn runs into the next.
+// A follower never comes down unnoticed, even as a turn that repeats runs into the next.
 pub proof fn no_quiet_landing(machine: Machine, step: Step) {
   spec next = if step == 719 { 0 } else { step + 1 }
   claim if machine.journey[step] is :flying(_) and (machine.repeats() or next > 0) {

@@ -54,6 +54,15 @@ pub fn Timing.start(self, phase: Phase) -> Int {
 
 pub fn Timing.end(self, phase: Phase) -> Int { @start(phase) + @degrees(phase) }
 
+// The dial and the charts draw each phase from its start to its end, with no gap or overlap.
+pub proof fn phases_fill_the_turn(shares: Timing) {
+  claim shares.start(:rise) == 0
+    and shares.start(:hold) == shares.end(:rise)
+    and shares.start(:fall) == shares.end(:hold)
+    and shares.start(:rest) == shares.end(:fall)
+    and shares.end(:rest) == 360
+}
+
 // The phases that a reader sets. The rest is whatever they leave.
 pub const adjustable: List<Phase> = [:rise, :hold, :fall]
 
