@@ -21,37 +21,51 @@ Each machine can be paused and turned by hand, and starts paused if your device 
 
 A turn is worked out at every half degree, with lifts and forces in whole micrometers and micronewtons. The proofs are about those 720 steps, and about calls that don't panic.
 
-**Rise, hold, return and rest total exactly 360 whole degrees.** This is proved for every timing that the page can make.
+**Rise, hold, return and rest total exactly 360 whole degrees.** This is proved for every timing that the page can make, and so is that each phase starts where the last one ends.
 
 **Loss of contact is marked only where the cam would have to pull.** Given the motion at each step, it's proved that:
 
 - a step is in the list of marks exactly when the follower must slow down harder than the spring can slow it, or lose velocity at once;
+- the charts are given just those marks, and say "stays on the cam" exactly when there are none;
 - some step needs a pull at the jump speed and at every higher one up to 800 rpm, and none does at any lower one;
-- within the turn that's shown, the follower leaves the cam only at such a step, and if there's none it never leaves;
+- the follower leaves the cam only at such a step, counting the one from 359.5° to 0°, and if there's none it never leaves;
 - a lower speed or a stiffer spring never adds a mark.
 
 **An abrupt change in velocity is an impact, and never has a finite acceleration.** It's proved that:
 
-- a step is an impact, which holds no number, exactly when the velocities on its two sides differ;
-- every corner of a straight ramp is one, whatever the timing;
+- a step is an impact, which holds no number, exactly when the velocities on its two sides differ, and the acceleration chart is given arrows at just those steps;
+- a straight ramp's impacts are exactly its corners, whatever the timing, and it loses contact at any speed, with any spring;
+- on a running machine, the force chart is given arrows exactly where the follower lands or is on the cam at a corner, and the flash is timed from the latest of them;
+- a flight can only end in such a landing, except that a turn that never settles is cut off at 360°;
 - a cam with an impact is given no peak acceleration or peak load, and one that throws its follower is given no peak load;
 - the closing order is never filled by either.
 
-**Only tested:**
+**The numbers belong together.** It's proved that:
 
-- That the motion itself is right. The laws' formulas are compared with their numerical derivatives and the handbooks' peaks, and the jump speeds with a separate model.
-- That the four smooth laws have no corners.
-- The flight's path, where it lands, and that the landing is flagged as an impact.
-- All that's drawn or written on the page, including the marks, and all of its controls. Page tests read curves and figures back, and compare them with answers that were worked out separately.
+- a machine's motion is its own cam's, and its marks and flight are for its own speed and spring;
+- a round's answer is the jump speed of the cam that it began with;
+- a peak load or acceleration is one that some step has, and no step has more;
+- each goal of the order is met, and the order is filled, exactly when the machine does what's asked. A peak of exactly 280 N passes.
+
+**The proofs stop here, and the rest is only tested:**
+
+- That the motion itself is right. The laws' formulas are compared with their numerical derivatives and the handbooks' peaks, and the jump speeds with a separate model. The peak speed has only examples.
+- That the four smooth laws have no corners, and that no law hides a jump in velocity between two steps. Every law is tried at every length of rise and return.
+- The flight's path, and so the step at which it lands. Generated machines are compared with a closed formula.
+- Turning numbers into curves, including the break that a curve has at an impact.
+- All that the views do: which machine each figure gets, drawing its marks, arrows and words, and the controls. Page tests read curves and figures back, and compare them with answers that were worked out separately.
+
+That a lift is from 0 to 20 mm, and that a slider's speed or spring is in range, are checked at run time.
 
 ## Decisions where the brief is silent
 
 - The follower is a rigid 2 kg with a pointed tip, and every spring is squeezed by 10 mm at rest. There's no friction, gravity, flex or rebound.
 - Red is the mark for a loss of contact. A thrown follower stays in the air past the red, so its flight is drawn in its own color. A force of exactly zero isn't marked.
+- A landing on a ramp's top corner gets two arrows, one up for the catch and one down for being let go again. A corner that the follower flies over gets none on the force chart.
 - A rise or a return takes at least 30°. The rest makes up any change, and when it's used up the hold gives way, then the return, then the rise.
 - The spring's figure and the table's jump speeds are hidden until the first answer, or until the reader asks. Changing the cam asks for a new guess.
 - The closing order has a cam of its own.
-- If the bouncing doesn't settle within eight turns, the chart says so and shows the first. The picture draws the follower no higher than 50 mm, though its label and the chart go on.
+- If the bouncing doesn't settle within eight turns, the chart says so and shows the first. Each replay starts on the cam, and a landing that comes after that turn has no arrow or flash, though the peak still reads "impact". The picture draws the follower no higher than 50 mm, though its label and the chart go on.
 
 ## The code
 
