@@ -26,7 +26,7 @@ A turn is worked out at every half degree, with lifts and forces in whole microm
 **Loss of contact is marked only where the cam would have to pull.** Given the motion at each step, it's proved that:
 
 - a step is in the list of marks exactly when the follower must slow down harder than the spring can slow it, or lose velocity at once;
-- the charts are given just those marks, and say "stays on the cam" exactly when there are none;
+- the height and force charts are given just those marks, and the first says "stays on the cam" exactly when there are none;
 - some step needs a pull at the jump speed and at every higher one up to 800 rpm, and none does at any lower one;
 - the follower leaves the cam only at such a step, counting the one from 359.5° to 0°, and if there's none it never leaves;
 - a lower speed or a stiffer spring never adds a mark.
