@@ -27,3 +27,9 @@ test "sorting by acceleration doesn't rank an impact as the gentlest" {
   expect column(tab, 1)
     == ["Parabolic", "Harmonic", "3-4-5 polynomial", "Cycloidal", "Straight ramp"]
 }
+
+test "sorting by the hardest acceleration puts the impact first" {
+  tab = open_still()
+  for _ in 0..2 { tab.click("Peak acceleration") }
+  expect column(tab, 3) == ["impact", "2.01 m/s²", "1.85 m/s²", "1.58 m/s²", "1.28 m/s²"]
+}
