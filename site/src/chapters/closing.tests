@@ -33,3 +33,29 @@ test "sorting by the hardest acceleration puts the impact first" {
   for _ in 0..2 { tab.click("Peak acceleration") }
   expect column(tab, 3) == ["impact", "2.01 m/s²", "1.85 m/s²", "1.58 m/s²", "1.28 m/s²"]
 }
+
+// How a reader would rank a cell. Any other words have to be given a place here.
+fn amount(cell: Str) -> F64 {
+  match cell {
+    "impact" => 1e9
+    "any speed" => 0.0
+    else => cell.cut(' ').0.to_float() else panic("a cell that can be sorted has no rank")
+  }
+}
+
+test "each column that can be sorted goes by what it shows, both up and down" {
+  tab = open_still()
+  tab.click("Show it anyway")
+  tab.type(control("reshaping", "Rise"), each("30", "90", "330"))
+  wait(300ms)
+  headings = tab.texts(css("#closing th button"))
+  expect headings.size >= 3
+  for heading in headings {
+    place = tab.texts(css("#closing thead th")).find(heading) else panic("it has no column")
+    tab.click(heading)
+    upward = column(tab, place + 1).map(amount)
+    expect upward == upward.sorted()
+    tab.click(heading)
+    expect column(tab, place + 1).map(amount) == upward.reversed()
+  }
+}
