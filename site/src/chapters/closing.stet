@@ -8,8 +8,9 @@ import ../rules/contact { top_speed, usual_spring }
 import ../rules/laws { Law }
 import ../trial
 
-// The acceleration is none for an impact, and the jump speed is none if it's out of reach.
-pub data Row { law: Law, speed: Int, acceleration: Int?, jump: Int? }
+// The table sorts by these, and would put a none last in both directions. So an impact's
+// acceleration is infinite, and a jump speed that's out of reach is above the top speed.
+pub data Row { law: Law, speed: Int, acceleration: F64, jump: Int }
 pub Row is fields.Fields
 
 fn Row.new(cam: Cam) -> Row {
@@ -17,8 +18,11 @@ fn Row.new(cam: Cam) -> Row {
   Row {
     law: cam.law,
     speed: cams.peak_velocity(turn),
-    acceleration: if cams.peak_acceleration(turn) is :finite(peak) { peak } else { none },
-    jump: contact.jump_speed(turn, usual_spring),
+    acceleration: match cams.peak_acceleration(turn) {
+      :finite(peak) => F64(peak)
+      :impact => F64.infinity()
+    },
+    jump: contact.jump_speed(turn, usual_spring) else (top_speed + 1),
   }
 }
 
@@ -82,7 +86,7 @@ view Cell(row: Row, field: Str) {
   match field {
     "law" => <b>{row.law.label}</b>
     "speed" => "{speed_text(row.speed)}"
-    "acceleration" => if row.acceleration is some(peak) {
+    "acceleration" => if row.acceleration.to_int() is some(peak) {
       "{acceleration_text(peak)}"
     } else {
       <b class="impact">"impact"</b>
@@ -98,5 +102,5 @@ view Cell(row: Row, field: Str) {
 
 fn jump_text(row: Row) -> Text {
   if row.law == :ramp { return "any speed" }
-  if row.jump is some(rpm) { "{rpm} rpm" } else { "over {top_speed} rpm" }
+  if row.jump <= top_speed { "{row.jump} rpm" } else { "over {top_speed} rpm" }
 }
