@@ -1,4 +1,4 @@
-import test_tabs { open_tab, wait }
+import test_tabs { css, open_tab, wait }
 import ../chapters/reading { control }
 
 with test_tabs
@@ -14,4 +14,23 @@ test "the keyboard can reach a machine's sliders without stopping it" {
   passed_at = tab.value(angle)
   wait(500ms)
   expect tab.value(angle) != passed_at
+}
+
+test "tabbing through the whole essay leaves every control as it was" {
+  tab = open_tab("/")
+  tab.set_frame_rate(2)
+  tab.click("Show it anyway")
+  settings = css(".slider b, [aria-pressed='true'], .name:has(:checked), .verdict")
+  first_settings = tab.texts(settings)
+  expect tab.count(css("[aria-label='Pause']")) == 6
+
+  tab.focus("Find out why.")
+  for _ in 0..100 {
+    if tab.is_focused("Jumps at") { break }
+    tab.press("tab")
+  }
+
+  expect tab.is_focused("Jumps at")
+  expect tab.count(css("[aria-label='Pause']")) == 6
+  expect tab.texts(settings) == first_settings
 }
