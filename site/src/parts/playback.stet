@@ -13,8 +13,11 @@ pub helper shaft(chapter: Str, rpm: Int, first_degree: Int = 0) {
   pub var is_turning = not Window.matches_media("(prefers-reduced-motion: reduce)")
   pub live step = @position.floor().to_int_clamped(0, steps_a_turn - 1)
 
+  // A slider that moved under the focus would be hard to set, and a screen reader would chatter.
+  var has_focus = false
+
   task spin {
-    run while @is_turning
+    run while @is_turning and not @has_focus
 
     var last_frame = await Window.next_frame()
     loop {
@@ -30,6 +33,8 @@ pub helper shaft(chapter: Str, rpm: Int, first_degree: Int = 0) {
   }
 
   pub fn toggle() { @is_turning = not @is_turning }
+
+  pub fn set_focus(is_focused: Bool) { @has_focus = is_focused }
 
   pub fn stop_at(degrees: Int) {
     @is_turning = false
@@ -59,7 +64,9 @@ pub view Playback(turning: shaft) {
       min="0"
       max="359"
       value={degrees}
-      on.focus={turning.stop_at(degrees)}
+      on.focus={turning.set_focus(true)}
+      on.blur={turning.set_focus(false)}
+      on.pointerdown={turning.stop_at(degrees)}
       on.input={turning.stop_at(value)}
     />
     <span class="angle">"{degrees}°"</span>

@@ -34,3 +34,16 @@ test "tabbing through the whole essay leaves every control as it was" {
   expect tab.count(css("[aria-label='Pause']")) == 6
   expect tab.texts(settings) == first_settings
 }
+
+test "the angle waits while it has the focus, and stays where an arrow key leaves it" {
+  tab = open_tab("/")
+  tab.set_frame_rate(10)
+  angle = control("opening", "Cam angle")
+  tab.focus(angle)
+  first = tab.value(angle).to_int() else panic("it has no angle")
+  wait(500ms)
+  tab.press("right")
+  tab.press("tab")
+  wait(500ms)
+  expect tab.value(angle) == "{first + 1}" and tab.is_visible(control("opening", "Play"))
+}
