@@ -52,3 +52,14 @@ test "a flight that outlasts the turn has no landing to point at, but is still f
   tab.type(control("challenge", "Machine speed"), "10")
   expect tab.count(css(".alarming")) == 0
 }
+
+// A 30° cycloid at 800 rpm lets go at 15.5°, at 6.38 m/s with 20.7 mm of squeeze. On a 2 N/mm
+// spring the follower is back down to 20 mm in 91.4 ms, which is 438.8° later.
+test "a landing in the next turn has its arrow" {
+  tab = open_still()
+  tab.type(control("challenge", "Rise"), "30")
+  tab.type(control("challenge", "Spring stiffness"), "2")
+  tab.type(control("challenge", "Machine speed"), "800")
+  expect tab.count(css("#challenge .impact")) == 1
+  expect tab.count(css("#challenge .impact-upward[aria-label='Impact at 94.5°']")) == 1
+}

@@ -39,6 +39,11 @@ test "a bounce that never settles says so, and shows the first throw" {
   expect drawn(height(wild), :flight)[0].x == 16.0
 }
 
+test "a bounce that takes 18 turns to settle is shown once it has" {
+  slow = Machine(cam_of(:parabolic, 104, 28, 115), 797, 2)
+  expect height(slow).summary.starts_with("jumps by") and force(slow).impacts.size == 1
+}
+
 test "a stiff spring leaves room for an impact's arrow below zero" {
   expect force(Machine(cam_of(:ramp, 90, 60, 120), 100, 24)).scale().depth(0.0) < 76.0
 }
