@@ -1,5 +1,5 @@
 import ../rules/contact { Rpm, Stiffness }
-import ../rules/samples { AnyCam, cam_of }
+import ../rules/samples { AnyCam, WildMachine, cam_of }
 
 fn drawn(plot: Plot, pen: Pen) -> List<Point> {
   plot.traces
@@ -23,6 +23,12 @@ test "a force chart shows pulls only where it's marked, and no force at an impac
     expect point.y <= 0.0
     expect plot.lost.any(span => degrees_at(span.first) <= point.x <= degrees_at(span.last))
   }
+}
+
+test "a follower that's thrown is seen to land" (wild: WildMachine) {
+  machine = wild.machine()
+  expect machine.journey.any(follower => follower is :landing) == not machine.lost.is_empty()
+  expect force(machine).impacts.is_empty() == machine.lost.is_empty()
 }
 
 test "a jump that's too small to see is still called a jump" {

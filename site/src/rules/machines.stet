@@ -131,10 +131,10 @@ pub fn Machine.steps_since_blow(self, step: Step, limit: Step) -> Int? {
   none
 }
 
-// A follower never comes down unnoticed, even as a turn that repeats runs into the next.
+// A follower never comes down unnoticed, even as the page starts the journey over.
 pub proof fn no_quiet_landing(machine: Machine, step: Step) {
   spec next = if step == 719 { 0 } else { step + 1 }
-  claim if machine.journey[step] is :flying(_) and (machine.repeats() or next > 0) {
+  claim if machine.journey[step] is :flying(_) {
     machine.journey[next] is :flying(_) or machine.is_struck(next)
   }
 }

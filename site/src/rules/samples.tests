@@ -1,6 +1,7 @@
 // Cams for the other tests to try.
 import ./cams { Cam }
 import ./laws { Law }
+import ./machines { Machine }
 import ./timing { Dwell, Stroke, full_turn, shortest_stroke }
 
 pub fn cam_of(law: Law, rise: Stroke, hold: Dwell, fall: Stroke) -> Cam {
@@ -26,6 +27,14 @@ pub fn AnyCam.cam(self) -> Cam {
   cuts = [@cuts.0, @cuts.1, @cuts.2].sorted()
   cam_of(@law, shortest_stroke + cuts[0], cuts[1] - cuts[0], shortest_stroke + cuts[2] - cuts[1])
 }
+
+type Racing = Int where 650 <= it <= 800
+
+// A test's parameter for the softest spring at a high speed, where a flight can outlast a turn.
+// Few machines are like that, so drawing from them all would seldom find one.
+pub data WildMachine { shape: AnyCam, rpm: Racing }
+
+pub fn WildMachine.machine(self) -> Machine { Machine(@shape.cam(), @rpm, 2) }
 
 test "a long hold doesn't squeeze the return that was asked for" {
   cam = cam_of(:ramp, 37, 282, 41)
