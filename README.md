@@ -10,7 +10,7 @@ Read it from the top:
 4. Fit a stiffer spring, and compare the speed that it buys with the load that it costs.
 5. Fill an order for 600 packs a minute, with every control at once.
 
-Each machine can be paused and turned by hand, and starts paused if your device asks for less motion. Nothing is saved.
+Each machine can be paused and turned by hand, waits while its angle slider has the focus, and starts paused if your device asks for less motion. Nothing is saved.
 
     stet run --watch                  # serves the page, with Node 22.15 or later
     stet prove --thorough             # proves the claims
@@ -36,7 +36,7 @@ A turn is worked out at every half degree, with lifts and forces in whole microm
 - a step is an impact, which holds no number, exactly when the velocities on its two sides differ, and the acceleration chart is given arrows at just those steps;
 - a straight ramp's impacts are exactly its corners, whatever the timing, and it loses contact at any speed, with any spring;
 - on a running machine, the force chart is given arrows exactly where the follower lands or is on the cam at a corner, and the flash is timed from the latest of them;
-- a flight can only end in such a landing, except that a turn that never settles is cut off at 360°;
+- a flight can only end in such a landing, even as the picture starts over;
 - a cam with an impact is given no peak acceleration or peak load, and one that throws its follower is given no peak load;
 - the closing order is never filled by either.
 
@@ -52,6 +52,7 @@ A turn is worked out at every half degree, with lifts and forces in whole microm
 - That the motion itself is right. The laws' formulas are compared with their numerical derivatives and the handbooks' peaks, and the jump speeds with a separate model. The peak speed has only examples.
 - That the four smooth laws have no corners, and that no law hides a jump in velocity between two steps. Every law is tried at every length of rise and return.
 - The flight's path, and so the step at which it lands. Generated machines are compared with a closed formula.
+- That every flight does come down, and that the bouncing falls into a pattern.
 - Turning numbers into curves, including the break that a curve has at an impact.
 - All that the views do: which machine each figure gets, drawing its marks, arrows and words, and the controls. Page tests read curves and figures back, and compare them with answers that were worked out separately.
 
@@ -65,7 +66,8 @@ That a lift is from 0 to 20 mm, and that a slider's speed or spring is in range,
 - A rise or a return takes at least 30°. The rest makes up any change, and when it's used up the hold gives way, then the return, then the rise.
 - The spring's figure and the table's jump speeds are hidden until the first answer, or until the reader asks. Changing the cam asks for a new guess.
 - The closing order has a cam of its own.
-- If the bouncing doesn't settle within eight turns, the chart says so and shows the first. Each replay starts on the cam, and a landing that comes after that turn has no arrow or flash, though the peak still reads "impact". The picture draws the follower no higher than 50 mm, though its label and the chart go on.
+- A machine is shown once its bouncing has settled into a pattern. With the softest spring, above about 650 rpm, that can be several turns long. The picture then plays them all, and the charts lay one over another.
+- The picture draws the follower no higher than 50 mm, though its label and the chart go on.
 
 ## The code
 

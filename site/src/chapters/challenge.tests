@@ -1,5 +1,5 @@
 import test_tabs { css }
-import ./reading { button, control, open_still }
+import ./reading { attribute, button, control, open_still }
 
 with test_tabs
 
@@ -40,26 +40,38 @@ test "the checklist and the chart agree at the edge of the load limit" {
   expect tab.texts(css(".unmet")) == ["Peak of 280 N or less"]
 }
 
-test "a flight that outlasts the turn has no landing to point at, but is still flagged" {
-  tab = open_still()
-  tab.type(control("challenge", "Rise"), "30")
-  tab.type(control("challenge", "Spring stiffness"), "2")
-  tab.type(control("challenge", "Machine speed"), "800")
-  expect tab.texts(css("#challenge .summary")) == ["never settles: turn 1 shown", "peak: impact"]
-  expect tab.count(css("#challenge .impact")) == 0
-  expect tab.texts(css(".alarming")) == ["peak: impact"]
-
-  tab.type(control("challenge", "Machine speed"), "10")
-  expect tab.count(css(".alarming")) == 0
-}
-
 // A 30° cycloid at 800 rpm lets go at 15.5°, at 6.38 m/s with 20.7 mm of squeeze. On a 2 N/mm
-// spring the follower is back down to 20 mm in 91.4 ms, which is 438.8° later.
-test "a landing in the next turn has its arrow" {
+// spring the follower is back down to 20 mm in 91.4 ms, which is 438.8° later. By then the return
+// is dropping away faster than it can follow, so it falls for another 183.3°.
+test "a landing in the next turn has its arrow, and the picture goes on to its flash" {
   tab = open_still()
   tab.type(control("challenge", "Rise"), "30")
   tab.type(control("challenge", "Spring stiffness"), "2")
   tab.type(control("challenge", "Machine speed"), "800")
-  expect tab.count(css("#challenge .impact")) == 1
-  expect tab.count(css("#challenge .impact-upward[aria-label='Impact at 94.5°']")) == 1
+  expect tab.count(css("#challenge .impact")) == 2
+  for degrees in ["94.5", "278"] {
+    expect tab.count(css("#challenge .impact-upward[aria-label='Impact at {degrees}°']")) == 1
+  }
+
+  expect tab.texts(css("#challenge .summary")) == ["jumps by 192.9 mm", "peak: impact"]
+  expect tab.texts(css(".alarming")) == ["peak: impact"]
+  expect tab.texts(css("#challenge .key-flight")) == ["The follower's flight, over 2 turns"]
+
+  angle = control("challenge", "Cam angle")
+  tab.type(angle, "360")
+  expect tab.texts(css("#challenge .gap-size")) == ["131.2 mm of air"]
+  expect tab.has_text(css("#challenge .bench-machine"), "Turn 2 of 2.")
+  for (degrees, flashes) in [("95", 0), ("455", 1)] {
+    tab.type(angle, degrees)
+    expect tab.texts(css("#challenge .angle")) == ["95°"]
+    expect attribute(tab, "#challenge .wheel", "transform") == "rotate(-95)"
+    expect tab.count(css("#challenge .flash")) == flashes
+  }
+
+  // The second turn goes when the machine slows down, and comes back when it speeds up.
+  tab.type(control("challenge", "Machine speed"), "10")
+  expect tab.value(angle) == "95" and tab.count(css(".alarming")) == 0
+  expect not tab.has_text(css("#challenge .bench-machine"), "Turn")
+  tab.type(control("challenge", "Machine speed"), "800")
+  expect tab.value(angle) == "455"
 }

@@ -1,5 +1,6 @@
-// The charts of what happens between a cam and its follower at speed.
-import ../rules/cams { Peak, Sides, Step }
+// The charts of what happens between a cam and its follower at speed. A journey of several turns is
+// drawn with one turn over another.
+import ../rules/cams { Peak, Sides, Step, steps_a_turn }
 import ../rules/contact
 import ../rules/machines { Machine }
 import ./motion_plots { lift_trace, trace }
@@ -24,13 +25,18 @@ pub fn height(machine: Machine) -> Plot {
 
 fn gap_summary(machine: Machine) -> Text {
   if machine.lost.is_empty() { return "stays on the cam" }
-  if not machine.repeats() { return "never settles: turn 1 shown" }
   gap = machine.widest_gap() / 1000.0
   if gap < 0.1 { "jumps by under 0.1 mm" } else { "jumps by {gap.to_fixed(1)} mm" }
 }
 
 fn flight_trace(machine: Machine) -> Trace {
-  Trace(:flight, List.filled_by(machine.turn.size, step => flight_point(machine, step)))
+  var points = List<Point?>()
+  for step in 0..machine.journey.size {
+    if step % steps_a_turn == 0 { points.push(none) }
+    points.push(flight_point(machine, step))
+  }
+
+  Trace(:flight, points)
 }
 
 fn flight_point(machine: Machine, step: Int) -> Point? {
@@ -79,13 +85,17 @@ pub fn load_text(load: Peak) -> Text {
   }
 }
 
-// What the cam really feels, or none at an impact.
+// What the cam really feels at this point of its outline, or none if it's ever struck there.
 fn push(machine: Machine, step: Step) -> Sides? {
-  claim (result is none) == machine.is_struck(step)
+  claim (result is none) == any turn in 0..machine.turns() { machine.is_struck(720 * turn + step) }
   claim if result is some(felt) { felt.before >= 0 and felt.after >= 0 }
 
-  if machine.is_struck(step) { return none }
-  if machine.journey[step] is :flying(_) { return Sides { before: 0, after: 0 } }
+  passes = List.filled_by(machine.turns(), turn => steps_a_turn * turn + step)
+  if passes.any(pass => machine.is_struck(pass)) { return none }
+  if passes.all(pass => machine.journey[pass] is :flying(_)) {
+    return Sides { before: 0, after: 0 }
+  }
+
   sides = try needed(machine, step)
   Sides { before: max(sides.before, 0), after: max(sides.after, 0) }
 }

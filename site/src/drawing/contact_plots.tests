@@ -8,12 +8,8 @@ fn drawn(plot: Plot, pen: Pen) -> List<Point> {
     .flat_map(stroke => stroke)
 }
 
-test "a force chart shows pulls only where it's marked, and no force at an impact" (
-  any_cam: AnyCam,
-  rpm: Rpm,
-  spring: Stiffness,
-) {
-  plot = force(Machine(any_cam.cam(), rpm, spring))
+fn check_forces(machine: Machine) {
+  plot = force(machine)
   for point in drawn(plot, :main) {
     expect point.y >= 0.0
     expect not plot.impacts.any(impact => degrees_at(impact.step) == point.x)
@@ -24,6 +20,16 @@ test "a force chart shows pulls only where it's marked, and no force at an impac
     expect plot.lost.any(span => degrees_at(span.first) <= point.x <= degrees_at(span.last))
   }
 }
+
+test "a force chart shows pulls only where it's marked, and no force at an impact" (
+  any_cam: AnyCam,
+  rpm: Rpm,
+  spring: Stiffness,
+) {
+  check_forces(Machine(any_cam.cam(), rpm, spring))
+}
+
+test "so does one of several turns" (wild: WildMachine) { check_forces(wild.machine()) }
 
 test "a follower that's thrown is seen to land" (wild: WildMachine) {
   machine = wild.machine()
@@ -39,10 +45,15 @@ test "a jump that's too small to see is still called a jump" {
   expect force(Machine(cam, 376, 5)).summary == "peak: impact"
 }
 
-test "a bounce that never settles says so, and shows the first throw" {
+// It's thrown at 15.5°, touches the cam at 94.5° in the next turn, and falls on to 278°.
+test "a flight of two turns is drawn with one over the other" {
   wild = Machine(cam_of(:cycloidal, 30, 60, 120), 800, 2)
-  expect height(wild).summary == "never settles: turn 1 shown"
-  expect drawn(height(wild), :flight)[0].x == 16.0
+  expect height(wild).summary == "jumps by 192.9 mm"
+  ends = flight_trace(wild).strokes.map(stroke => (stroke[0].x, stroke[stroke.size - 1].x))
+  expect ends == [(16.0, 359.5), (0.0, 278.0)]
+
+  // At 0° the cam feels the spring in the first turn, though not in the second.
+  expect drawn(force(wild), :main)[0] == Point { x: 0.0, y: 20.0 }
 }
 
 test "a bounce that takes 18 turns to settle is shown once it has" {

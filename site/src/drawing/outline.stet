@@ -1,6 +1,6 @@
 // The cam's shapes as SVG paths, in millimeters from the center of its shaft. Angles run clockwise
 // from the top, where the follower is.
-import ../rules/cams { Motion, steps_a_degree }
+import ../rules/cams { Motion, steps_a_degree, steps_a_turn }
 import ../rules/contact { Span }
 import ./units
 
@@ -18,7 +18,8 @@ pub fn line_through(points: [Point]) -> Text {
   "M" + points.map(point => "{point.x.to_fixed(2)},{point.y.to_fixed(2)}").join("L")
 }
 
-pub fn degrees_at(step: Int) -> F64 { F64(step) / F64(steps_a_degree) }
+// The cam's angle, which starts again with each turn.
+pub fn degrees_at(step: Int) -> F64 { F64(step % steps_a_turn) / F64(steps_a_degree) }
 
 // The follower has a pointed tip, so the outline is exactly the lift wrapped round the base circle.
 pub fn edge_radius(motion: Motion) -> F64 { base_radius + units.millimeters(motion.lift) }

@@ -8,7 +8,7 @@ pub data Plot {
   title: Text,
   unit: Text,
   summary: Text,
-  // The summary tells of an impact. It has no arrow if it comes after the turn that's shown.
+  // The summary tells of an impact.
   is_alarming: Bool = false,
   // The axis covers at least this much, so that a curve is seen to grow and shrink.
   least_scale: Scale,

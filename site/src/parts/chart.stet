@@ -108,7 +108,7 @@ view Chart(plot: Plot, shares: Timing) {
           style.left="{percent(degrees_at(impact.step))}%"
           style.height="{if impact.direction == :upward { zero } else { 100.0 - zero }}%"
         >
-          <span class.before={impact.step > 600}>"impact"</span>
+          <span class.before={degrees_at(impact.step) > 300.0}>"impact"</span>
         </span>
       }
     </div>

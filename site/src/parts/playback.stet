@@ -2,16 +2,19 @@
 import icons { Icon }
 import page
 import ../rules/cams { steps_a_degree, steps_a_turn }
+import ../rules/timing { full_turn }
 
 // A jump at real speed is over between two frames.
 pub const slow_motion = 15
 
 // `rpm` is the machine's speed, which is shown in slow motion. To spare the battery, a shaft waits
-// while the element whose id is `chapter` is scrolled out of sight.
-pub helper shaft(chapter: Str, rpm: Int, first_degree: Int = 0) {
+// while the element whose id is `chapter` is scrolled out of sight. Its steps start again after
+// `turns` turns.
+pub helper shaft(chapter: Str, rpm: Int, first_degree: Int = 0, turns: Int = 1) {
   var position = F64(first_degree * steps_a_degree)
   pub var is_turning = not Window.matches_media("(prefers-reduced-motion: reduce)")
-  pub live step = @position.floor().to_int_clamped(0, steps_a_turn - 1)
+  pub live steps = turns * steps_a_turn
+  pub live step = @position.floor().to_int_clamped() % @steps
 
   // A slider that moved under the focus would be hard to set, and a screen reader would chatter.
   var has_focus = false
@@ -27,8 +30,8 @@ pub helper shaft(chapter: Str, rpm: Int, first_degree: Int = 0) {
       // A hidden tab gets no frames, so the gap is limited.
       minutes = min(now - last_frame, 100.0) / 60_000.0
       last_frame = now
-      turns = minutes * F64(rpm) / F64(slow_motion)
-      @position = (@position + turns * F64(steps_a_turn)).floor_mod(F64(steps_a_turn))
+      turned = minutes * F64(rpm) / F64(slow_motion)
+      @position = (@position + turned * F64(steps_a_turn)).floor_mod(F64(@steps))
     }
   }
 
@@ -62,13 +65,13 @@ pub view Playback(turning: shaft) {
       type="range"
       aria-label="Cam angle"
       min="0"
-      max="359"
+      max={turning.steps / steps_a_degree - 1}
       value={degrees}
       on.focus={turning.set_focus(true)}
       on.blur={turning.set_focus(false)}
       on.pointerdown={turning.stop_at(degrees)}
       on.input={turning.stop_at(value)}
     />
-    <span class="angle">"{degrees}°"</span>
+    <span class="angle">"{degrees % full_turn}°"</span>
   </div>
 }

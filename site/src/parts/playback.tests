@@ -47,3 +47,18 @@ test "the angle waits while it has the focus, and stays where an arrow key leave
   wait(500ms)
   expect tab.value(angle) == "{first + 1}" and tab.is_visible(control("opening", "Play"))
 }
+
+test "a machine plays every turn of its journey, and then starts again" {
+  tab = open_tab("/")
+  tab.set_frame_rate(10)
+  tab.type(control("challenge", "Spring stiffness"), "2")
+  tab.type(control("challenge", "Machine speed"), "800")
+  tab.type(control("challenge", "Cam angle"), "0")
+  tab.click(control("challenge", "Play"))
+
+  // 800 rpm, slowed 15 times, is 320° a second.
+  wait(1.7s)
+  expect tab.has_text(css("#challenge .bench-machine"), "Turn 2 of 2.")
+  wait(1.1s)
+  expect tab.has_text(css("#challenge .bench-machine"), "Turn 1 of 2.")
+}

@@ -1,4 +1,4 @@
-// The cam, its follower and its spring, at one step of a turn.
+// The cam, its follower and its spring, at one step of a journey.
 import ../drawing/outline { base_radius }
 import ../rules/cams { Motion }
 import ../rules/machines { Machine }
@@ -14,7 +14,7 @@ const flash_steps = 36
 
 pub view Rig(machine: Machine, step: Int) {
   live tip_y = -base_radius - min(machine.follower_height(step) / 1000.0, highest_drawn)
-  live edge_y = -base_radius - F64(machine.turn[step].lift) / 1000.0
+  live edge_y = -base_radius - F64(machine.motion(step).lift) / 1000.0
 
   <svg class="rig" viewBox="-76 -136 152 204" role="img" aria-label="The cam and its follower">
     <g class="wheel" transform="rotate({-outline.degrees_at(step)})"><Wheel machine={machine}/></g>

@@ -11,106 +11,49 @@ pub data Flight { height: F64, velocity: F64 }
 // it were inside the cam.
 const rounding_allowance = 1.0
 
-const most_turns_to_settle = 8
-
-// Where the follower is at each step of a turn. A flight can run on into the next turn, so this is
-// the first turn that ends as it began. If the bouncing is too wild to settle, it's the very first
-// turn, which at least shows the throw.
+// Where the follower is at each step, once its bouncing has settled into a pattern that the page
+// can play over and over. That's nearly always one turn long, but a flight that outlasts a turn
+// makes it several.
 pub fn journey(turn: [Motion], rpm: Rpm, spring: Stiffness) -> List<Follower> {
-  require not turn.is_empty()
+  require turn.size == steps_a_turn
 
-  claim result.size == turn.size
-  claim leaves_only_when_pulled(result, turn, rpm, spring)
-  claim if repeats(result, turn, rpm, spring) returns is_settled {
-    is_unbroken(result, turn, rpm, spring, is_settled)
-  }
-
+  claim result.size > 0 and result.size % steps_a_turn == 0
+  claim is_unbroken(result, turn, rpm, spring)
   claim if not contact.pulls_anywhere(turn, rpm, spring) {
-    repeats(result, turn, rpm, spring) and every follower in result { follower is :riding }
+    every follower in result { follower is :riding }
   }
 
-  var start = Follower.riding
-  for _ in 0..most_turns_to_settle {
-    (path, end) = one_turn(start, turn, rpm, spring)
-    if end == start { return path }
-    start = end
-  }
-
-  one_turn(:riding, turn, rpm, spring).0
-}
-
-// Whether the next turn would be the same as this one.
-pub fn repeats(path: [Follower], turn: [Motion], rpm: Rpm, spring: Stiffness) -> Bool {
-  last = turn.size - 1
-  path[last].advanced(turn[last], turn[0].lift, rpm, spring) == path[0]
-}
-
-// The step before the first is the last, since the page plays the turn over and over.
-pub spec fn leaves_only_when_pulled(
-  path: [Follower],
-  turn: [Motion],
-  rpm: Int,
-  spring: Int,
-) -> Bool {
-  path.size == turn.size and every step in 0..path.size {
-    before = if step == 0 { path.size - 1 } else { step - 1 }
-    path[step] is :riding
-      or path[before] is :flying(_)
-      or would_have_to_pull(turn[before], rpm, spring)
-  }
-}
-
-// Each step follows from the one before. The first follows from the last too, unless the bouncing
-// never settles, and then the turn starts on the cam.
-pub spec fn is_unbroken(
-  path: [Follower],
-  turn: [Motion],
-  rpm: Int,
-  spring: Int,
-  is_settled: Bool,
-) -> Bool {
-  path.size == turn.size and every step in 0..path.size {
-    before = if step == 0 { path.size - 1 } else { step - 1 }
-    if step > 0 or is_settled {
-      can_follow(path[before], path[step], would_have_to_pull(turn[before], rpm, spring))
-    } else {
-      path[step] is :riding
+  // A landing leaves the follower with nothing but its step, so a pattern has to come round.
+  var path = List<Follower>(), follower = Follower.riding
+  loop {
+    invariant every done, was in path {
+      next = if done == path.size - 1 { follower } else { path[done + 1] }
+      can_follow(was, next, would_have_to_pull(turn[done % 720], rpm, spring))
     }
+
+    step = path.size % steps_a_turn
+    if step == 0 {
+      for start in 0..path.size by steps_a_turn {
+        if path[start] == follower { return path[start..] }
+      }
+    }
+
+    path.push(follower)
+    follower = follower.advanced(turn[step], turn[(step + 1) % steps_a_turn].lift, rpm, spring)
+  }
+}
+
+// Each step follows from the one before, and the first follows from the last.
+pub spec fn is_unbroken(path: [Follower], turn: [Motion], rpm: Int, spring: Int) -> Bool {
+  turn.size == 720 and every step, follower in path {
+    next = if step == path.size - 1 { 0 } else { step + 1 }
+    can_follow(follower, path[next], would_have_to_pull(turn[step % 720], rpm, spring))
   }
 }
 
 // A flight can only end in a landing, and a follower on the cam leaves just when it needs a pull.
 spec fn can_follow(now: Follower, next: Follower, needs_pull: Bool) -> Bool {
   (next is not :riding) == (now is :flying(_) or needs_pull)
-}
-
-// Returns the follower at each step, and at the start of the next turn.
-fn one_turn(
-  start: Follower,
-  turn: [Motion],
-  rpm: Rpm,
-  spring: Stiffness,
-) -> (List<Follower>, Follower) {
-  spec last = turn.size - 1
-  claim result.0.size == turn.size
-  claim every step in 1..turn.size {
-    can_follow(result.0[step - 1], result.0[step], would_have_to_pull(turn[step - 1], rpm, spring))
-  }
-
-  claim if last >= 0 {
-    identical(result.0[0], start)
-      and identical(result.1, result.0[last].advanced(turn[last], turn[0].lift, rpm, spring))
-  }
-
-  var path = List<Follower>(), follower = start
-  for step, motion in turn {
-    invariant identical(if step == 0 { follower } else { path[0] }, start)
-
-    path.push(follower)
-    follower = follower.advanced(motion, turn[(step + 1) % turn.size].lift, rpm, spring)
-  }
-
-  (path, follower)
 }
 
 fn Follower.advanced(

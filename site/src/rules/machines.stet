@@ -9,9 +9,10 @@ pub type Machine {
   pub readonly spring: Stiffness,
   pub readonly turn: List<Motion>,
   pub readonly lost: List<Span>,
+  // This is a whole number of turns, and the methods that take a step count along it.
   pub readonly journey: List<Follower>,
 }
-  claim @turn.size == cams.steps_a_turn and @journey.size == @turn.size
+  claim @turn.size == cams.steps_a_turn and @journey.size > 0 and @journey.size % 720 == 0
   // Nothing is ever left over from another cam, speed or spring.
   claim @turn == @cam.turn()
   claim identical(@journey, flights.journey(@turn, @rpm, @spring))
@@ -20,7 +21,7 @@ pub type Machine {
     contact.covers(@lost, step) == contact.would_have_to_pull(@turn[step], @rpm, @spring)
   }
   claim @lost.is_empty() == not contact.pulls_anywhere(@turn, @rpm, @spring)
-  claim flights.leaves_only_when_pulled(@journey, @turn, @rpm, @spring)
+  claim flights.is_unbroken(@journey, @turn, @rpm, @spring)
 
 pub fn Machine.new(cam: Cam, rpm: Rpm, spring: Stiffness) -> Machine {
   claim result.cam == cam and result.rpm == rpm and result.spring == spring
@@ -52,29 +53,31 @@ pub fn Machine.peak_load(self) -> Peak {
   contact.peak_load(@turn, @rpm, @spring)
 }
 
-pub fn Machine.repeats(self) -> Bool {
-  claim flights.is_unbroken(@journey, @turn, @rpm, @spring, result)
+pub fn Machine.turns(self) -> Int {
+  claim 720 * result == @journey.size
 
-  flights.repeats(@journey, @turn, @rpm, @spring)
+  @journey.size / cams.steps_a_turn
 }
+
+pub fn Machine.motion(self, step: Int) -> Motion { @turn[step % cams.steps_a_turn] }
 
 pub fn Machine.gap(self, step: Int) -> F64 {
   // No air is ever shown under the follower of a machine that has no marks.
   claim if @lost.is_empty() or @journey[step] is not :flying(_) { result == 0.0 }
 
-  @journey[step].gap(@turn[step].lift)
+  @journey[step].gap(@motion(step).lift)
 }
 
-pub fn Machine.follower_height(self, step: Int) -> F64 { F64(@turn[step].lift) + @gap(step) }
+pub fn Machine.follower_height(self, step: Int) -> F64 { F64(@motion(step).lift) + @gap(step) }
 
 pub fn Machine.widest_gap(self) -> F64 {
-  List.filled_by(@turn.size, step => @gap(step)).max() else 0.0
+  List.filled_by(@journey.size, step => @gap(step)).max() else 0.0
 }
 
 // The brief's rule, for the follower itself: its velocity changes at once when it lands, and when
 // it's on the cam at a corner. A corner that it flies over does nothing to it.
-pub spec fn Machine.is_jolted(self, step: Step, direction: Direction) -> Bool {
-  velocity = @turn[step].velocity
+pub spec fn Machine.is_jolted(self, step: Int, direction: Direction) -> Bool {
+  velocity = @turn[step % 720].velocity
   is_on_cam = @journey[step] is not :flying(_)
   match direction {
     :upward => @journey[step] is :landing or (is_on_cam and velocity.after > velocity.before)
@@ -82,37 +85,34 @@ pub spec fn Machine.is_jolted(self, step: Step, direction: Direction) -> Bool {
   }
 }
 
-pub fn Machine.is_struck(self, step: Step) -> Bool {
+pub fn Machine.is_struck(self, step: Int) -> Bool {
   claim result == (@is_jolted(step, :upward) or @is_jolted(step, :downward))
 
   match @journey[step] {
     :landing => true
-    :riding => @turn[step].acceleration is :impact(_)
+    :riding => @motion(step).acceleration is :impact(_)
     :flying(_) => false
   }
 }
 
-// The impacts in a turn. A landing on a ramp's top corner is two, since the follower is caught and
-// at once let go again.
+// The impacts in a journey. A landing on a ramp's top corner is two, since the follower is caught
+// and at once let go again.
 pub fn Machine.blows(self) -> List<Impact> {
   claim every blow in result {
-    0 <= blow.step < @turn.size and @is_jolted(blow.step, blow.direction)
+    0 <= blow.step < @journey.size and @is_jolted(blow.step, blow.direction)
   }
 
-  claim every step in 0..@turn.size {
+  claim every step in 0..@journey.size {
     every direction: Direction {
       if @is_jolted(step, direction) { result.has(Impact { step, direction }) }
     }
   }
 
   var found = List<Impact>()
-  for step, motion in @turn {
+  for step, follower in @journey {
     if not @is_struck(step) { continue }
-    is_let_go = motion.acceleration == :impact(:downward)
-    if @journey[step] is :landing or not is_let_go {
-      found.push(Impact { step, direction: :upward })
-    }
-
+    is_let_go = @motion(step).acceleration == :impact(:downward)
+    if follower is :landing or not is_let_go { found.push(Impact { step, direction: :upward }) }
     if is_let_go { found.push(Impact { step, direction: :downward }) }
   }
 
@@ -120,27 +120,36 @@ pub fn Machine.blows(self) -> List<Impact> {
 }
 
 // How long ago the latest blow was, if that's fewer than `limit` steps.
-pub fn Machine.steps_since_blow(self, step: Step, limit: Step) -> Int? {
-  claim if result is some(age) { 0 <= age < limit and @is_struck((step - age).floor_mod(720)) }
-  claim every age in 0..(result else limit) { not @is_struck((step - age).floor_mod(720)) }
+pub fn Machine.steps_since_blow(self, step: Int, limit: Step) -> Int? {
+  claim if result is some(age) {
+    0 <= age < limit and @is_struck((step - age).floor_mod(@journey.size))
+  }
+
+  claim every age in 0..(result else limit) {
+    not @is_struck((step - age).floor_mod(@journey.size))
+  }
 
   for age in 0..limit {
-    if @is_struck((step - age).floor_mod(@turn.size)) { return age }
+    if @is_struck((step - age).floor_mod(@journey.size)) { return age }
   }
 
   none
 }
 
 // A follower never comes down unnoticed, even as the page starts the journey over.
-pub proof fn no_quiet_landing(machine: Machine, step: Step) {
-  spec next = if step == 719 { 0 } else { step + 1 }
+pub proof fn no_quiet_landing(machine: Machine, step: Int) {
+  require 0 <= step < machine.journey.size
+
+  spec next = if step == machine.journey.size - 1 { 0 } else { step + 1 }
   claim if machine.journey[step] is :flying(_) {
     machine.journey[next] is :flying(_) or machine.is_struck(next)
   }
 }
 
 // A machine that's being hammered is never given a load that its bearings might seem to stand.
-pub proof fn no_peak_load_when_struck(machine: Machine, step: Step) {
+pub proof fn no_peak_load_when_struck(machine: Machine, step: Int) {
+  require 0 <= step < machine.journey.size
+
   claim if machine.is_struck(step) { machine.peak_load() == :impact }
 }
 
