@@ -70,6 +70,8 @@ pub fn force(machine: Machine) -> Plot {
 // The ghost is the force that the earlier machine needed, so its dip below zero still shows.
 pub fn force_compared(machine: Machine, earlier: Machine) -> Plot {
   claim result.lost == machine.lost and result.impacts == machine.blows()
+  claim if machine.peak_load() == :impact { result.summary == "peak: impact" }
+  claim result.is_alarming == (machine.peak_load() == :impact)
 
   var plot = force(machine)
   ghost = trace(:ghost, earlier.turn.size, step => needed(earlier, step), units.newtons)

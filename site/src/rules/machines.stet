@@ -65,6 +65,11 @@ pub fn Machine.gap(self, step: Int) -> F64 {
   // No air is ever shown under the follower of a machine that has no marks.
   claim if @lost.is_empty() or @journey[step] is not :flying(_) { result == 0.0 }
 
+  // And a follower that's clear of the cam is never drawn on it.
+  claim if @journey[step] is :flying(flight) and flight.height > F64(@turn[step % 720].lift) {
+    result == flight.height - F64(@turn[step % 720].lift)
+  }
+
   @journey[step].gap(@motion(step).lift)
 }
 

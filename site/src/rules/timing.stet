@@ -98,7 +98,8 @@ pub fn Timing.with_end(self, phase: Phase, angle: Int) -> Timing {
   require phase != :rest
 
   claim result.start(phase) == @start(phase)
-  claim if @start(phase) + phase.shortest() <= angle <= 330 { result.end(phase) == angle }
+  claim result.end(phase)
+    == min(max(angle, @start(phase) + phase.shortest()), if phase == :fall { 360 } else { 330 })
 
   latest = if phase == :fall { full_turn } else { full_turn - shortest_stroke }
   @resized(phase, angle.clamp(0, latest) - @start(phase))
