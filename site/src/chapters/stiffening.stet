@@ -85,7 +85,8 @@ view Gain(jump: Rpm?, first_jump: Rpm?) {
   <p class="caption">"What it buys: the follower jumps at"</p>
   if design.cam.law == :ramp {
     <p class="amount hopeless">"any speed " <small>"No spring can cure an impact."</small></p>
-  } else if jump is some(now) and first_jump is some(before) {
+  } else if jump is some(now) {
+    before = first_jump else panic("every cam jumps with the first spring")
     <Change now={now} before={before} unit="rpm"/>
   } else {
     <p class="amount">"over {top_speed} rpm " <small>"That's the machine's limit."</small></p>
