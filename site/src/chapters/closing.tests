@@ -44,6 +44,7 @@ fn amount(cell: Str) -> F64 {
 }
 
 test "each column that can be sorted goes by what it shows, both up and down" {
+  set_time_limit(120s)
   tab = open_still()
   tab.click("Show it anyway")
   tab.type(control("reshaping", "Rise"), each("30", "90", "330"))

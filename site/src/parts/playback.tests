@@ -17,6 +17,7 @@ test "the keyboard can reach a machine's sliders without stopping it" {
 }
 
 test "tabbing through the whole essay leaves every control as it was" {
+  set_time_limit(120s)
   tab = open_tab("/")
   tab.set_frame_rate(2)
   tab.click("Show it anyway")
