@@ -19,7 +19,7 @@ Each machine can be paused and turned by hand, waits while its angle slider has 
 
 ## The rules, and what's proved
 
-A turn is worked out at every half degree, with lifts and forces in whole micrometers and micronewtons. The proofs are about those 720 steps, and about calls that don't panic.
+A turn is worked out at every half degree, with lifts and forces in whole micrometers and micronewtons. The proofs are about those 720 steps, and about calls that end without a panic. The very first pull can fall between two steps, so a jump speed is sometimes 1 rpm higher than the exact one.
 
 **Rise, hold, return and rest total exactly 360 whole degrees.** This is proved for every timing that the page can make, and so is that each phase starts where the last one ends.
 
@@ -54,7 +54,7 @@ A turn is worked out at every half degree, with lifts and forces in whole microm
 - The flight's path, and so the step at which it lands. Generated machines are compared with a closed formula.
 - That every flight does come down, and that the bouncing falls into a pattern.
 - Turning numbers into curves, including the break that a curve has at an impact.
-- All that the views do: which machine each figure gets, drawing its marks, arrows and words, and the controls. Page tests read curves and figures back, and compare them with answers that were worked out separately.
+- All that the views do: which machine each figure gets, drawing its marks, arrows and words, the table's order, and the controls. Page tests read curves and figures back, and compare them with answers that were worked out separately.
 
 That a lift is from 0 to 20 mm, and that a slider's speed or spring is in range, are checked at run time.
 
