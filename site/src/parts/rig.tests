@@ -1,5 +1,8 @@
 import test_tabs { BoundingBox, BrowserTab, css }
-import ../chapters/reading { control, open_still }
+import ../chapters/reading { button, control, curve, open_still }
+import ../rules/laws { Law }
+import ../rules/machines { Machine }
+import ../rules/samples { cam_of }
 
 with test_tabs
 
@@ -35,4 +38,71 @@ test "a throw past 50 mm is drawn all the way up, at one scale" {
   }
 
   expect tab.texts(css("#challenge .gap-size")) == ["45.1 mm of air"]
+}
+
+fn is_inside(inner: BoundingBox, outer: BoundingBox) -> Bool {
+  outer.x <= inner.x
+    and inner.x + inner.width <= outer.x + outer.width
+    and outer.y <= inner.y
+    and bottom(inner) <= bottom(outer)
+}
+
+// Sets up "Your turn" with the standard hold and return.
+fn build(tab: BrowserTab, law: Law, rise: Int, rpm: Int, spring: Int) -> Machine {
+  tab.click(button("challenge", law.label))
+  set(tab, "Rise", rise)
+  set(tab, "Machine speed", rpm)
+  set(tab, "Spring stiffness", spring)
+  Machine(cam_of(law, rise, 60, 120), rpm, spring)
+}
+
+fn height_at(machine: Machine, degrees: Int) -> F64 {
+  machine.follower_height(2 * degrees) / 1000.0
+}
+
+fn highest_angle(machine: Machine) -> Int {
+  List
+      .filled_by(360 * machine.turns(), degrees => degrees)
+      .max_by(degrees => height_at(machine, degrees).round().to_int_clamped())
+    else panic("it has no turns")
+}
+
+// These go from no jump at all to the highest throw, with two on either side of 50 mm.
+const throws: List<(Law, Int, Int, Int)> = [
+  (:harmonic, 90, 100, 4),
+  (:cycloidal, 30, 770, 24),
+  (:cycloidal, 30, 800, 24),
+  (:ramp, 30, 800, 2),
+  (:polynomial, 40, 700, 3),
+  (:cycloidal, 30, 800, 2),
+]
+
+test "the picture shows the follower where its chart does, with room for its spring" {
+  set_time_limit(120s)
+  tab = open_still()
+  (usual_box, usual_scale) = (box(tab, ".rig"), cam_scale(tab))
+  (law, rise, rpm, spring) = throws[each(0..throws.size)]
+  machine = build(tab, law, rise, rpm, spring)
+  chart = "#challenge .chart-height"
+  charted = curve(tab, chart) + curve(tab, chart, pen: "flight")
+  (scale, highest) = (cam_scale(tab), highest_angle(machine))
+  expect scale.is_near(usual_scale, 0.001) == (height_at(machine, highest) <= 50.0)
+
+  for degrees in List.filled_by(2 * machine.turns(), i => 180 * i) + [highest] {
+    set(tab, "Cam angle", degrees)
+    height = tip_height(tab)
+    expect height.is_near(height_at(machine, degrees), 0.02)
+      and cam_scale(tab).is_near(scale, 0.001)
+    expect charted.any(point => point.x == F64(degrees % 360) and point.y.is_near(height, 0.3))
+
+    (picture, frame, coil) = (box(tab, ".rig"), box(tab, ".frame"), box(tab, ".spring"))
+    expect picture.width.is_near(usual_box.width, 0.001)
+      and picture.height.is_near(usual_box.height, 0.001)
+    expect is_inside(coil, picture) and coil.height >= 11.9 * usual_scale
+    expect bottom(frame) < coil.y and bottom(coil) < box(tab, ".follower rect").y
+
+    // The rod still runs through its guide, and the tip is below that.
+    rod = box(tab, ".follower path")
+    expect rod.y < frame.y and bottom(frame) < bottom(rod) < bottom(picture)
+  }
 }
