@@ -47,6 +47,13 @@ A turn is worked out at every half degree, with lifts and forces in whole microm
 - a peak load or acceleration is one that some step has, and no step has more;
 - each goal of the order is met, and the order is filled, exactly when the machine does what's asked. A peak of exactly 280 N passes.
 
+**The picture has room for the whole throw.** It's proved that:
+
+- it makes room for the highest step of any turn, and isn't zoomed out unless some step is above 50 mm;
+- for any throw of up to a meter, the tip and the spring's two ends are placed inside it, and the spring is under the frame and at least as long on the screen as a 50 mm throw leaves it.
+
+That the follower is then drawn at the height that its chart gives is only tested, by measuring the page. So is that no throw reaches 200 mm.
+
 **The proofs stop here, and the rest is only tested:**
 
 - That the motion itself is right. The laws' formulas are compared with their numerical derivatives and the handbooks' peaks, and the jump speeds with a separate model. The peak speed has only examples.
@@ -67,7 +74,7 @@ That a lift is from 0 to 20 mm, and that a slider's speed or spring is in range,
 - The spring's figure and the table's jump speeds are hidden until the first answer, or until the reader asks. Changing the cam asks for a new guess.
 - The closing order has a cam of its own.
 - A machine is shown once its bouncing has settled into a pattern. With the softest spring, above about 650 rpm, that can be several turns long. The picture then plays them all, and the charts lay one over another.
-- The picture draws the follower no higher than 50 mm, though its label and the chart go on.
+- The picture draws the follower at its true height, to its cam's scale. For a throw past 50 mm it zooms out inside the same box, and keeps that scale through all the machine's turns.
 
 ## The code
 

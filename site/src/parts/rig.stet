@@ -1,47 +1,60 @@
 // The cam, its follower and its spring, at one step of a journey.
 import ../drawing/outline { base_radius }
+import ../drawing/stage { Stage }
 import ../rules/cams { Motion }
 import ../rules/machines { Machine }
 import ../rules/timing { Phase }
-
-const frame_y = -122.0
-
-// The spring would be squeezed flat above this many millimeters, so the picture stops there.
-const highest_drawn = 50.0
 
 // An impact takes no time, so its flash is kept for this many steps to be seen at all.
 const flash_steps = 36
 
 pub view Rig(machine: Machine, step: Int) {
-  live tip_y = -base_radius - min(machine.follower_height(step) / 1000.0, highest_drawn)
+  live fit = Stage(machine)
+  live tip_y = -base_radius - machine.follower_height(step) / 1000.0
   live edge_y = -base_radius - F64(machine.motion(step).lift) / 1000.0
 
-  <svg class="rig" viewBox="-76 -136 152 204" role="img" aria-label="The cam and its follower">
-    <g class="wheel" transform="rotate({-outline.degrees_at(step)})"><Wheel machine={machine}/></g>
-    <g class="follower" transform="translate(0 {@tip_y.round_to(2)})">
-      <path d="M0,0L-3,-8V-100H3V-8Z"/>
-      <rect x="-13" y="-16" width="26" height="3.5" rx="1"/>
-    </g>
-    <path
-      class="spring"
-      d={outline.coil(@tip_y - 17.0, frame_y + 1.0)}
-      stroke-width={0.6 * F64(machine.spring).sqrt()}
-    />
-    <path class="frame" d="M-38,{frame_y}h34v-14h-34ZM4,{frame_y}h34v-14h-34Z"/>
-    if machine.steps_since_blow(step, flash_steps) is some(age) {
+  (frame_top, frame_bottom) = (@fit.frame_top(), @fit.frame_bottom())
+  (spring_foot, spring_head) = @fit.spring_ends(@tip_y)
+
+  <svg
+    class="rig"
+    viewBox="{-stage.width / 2.0} {stage.top} {stage.width} {stage.height}"
+    role="img"
+    aria-label="The cam and its follower"
+  >
+    <g transform="translate(0 {@fit.place(0.0)}) scale({@fit.zoom()})">
+      <g class="wheel" transform="rotate({-outline.degrees_at(step)})">
+        <Wheel machine={machine}/>
+      </g>
+      <g class="follower" transform="translate(0 {@tip_y.round_to(2)})">
+        // The rod is long enough to pass through the frame even from the base circle.
+        <path d="M0,0L-3,-8V{frame_top + base_radius - 6.0}H3V-8Z"/>
+        <rect x="-13" y="-16" width="26" height="3.5" rx="1"/>
+      </g>
       <path
-        class="flash"
-        d={outline.starburst(11.0)}
-        transform="translate(0 {@edge_y})"
-        opacity={1.0 - F64(age) / F64(flash_steps)}
+        class="spring"
+        d={outline.coil(spring_foot, spring_head)}
+        stroke-width={0.6 * F64(machine.spring).sqrt()}
       />
-    }
-    if machine.gap(step) >= 100.0 {
-      <path class="gap" d="M0,{@edge_y}V{@tip_y}h16"/>
-      <text class="gap-size" x="18" y={@tip_y - 1.0}>
-        "{(machine.gap(step) / 1000.0).to_fixed(1)} mm of air"
-      </text>
-    }
+      <path
+        class="frame"
+        d="M-38,{frame_bottom}h34V{frame_top}h-34ZM4,{frame_bottom}h34V{frame_top}h-34Z"
+      />
+      if machine.steps_since_blow(step, flash_steps) is some(age) {
+        <path
+          class="flash"
+          d={outline.starburst(11.0)}
+          transform="translate(0 {@edge_y})"
+          opacity={1.0 - F64(age) / F64(flash_steps)}
+        />
+      }
+      if machine.gap(step) >= 100.0 {
+        <path class="gap" d="M0,{@edge_y}V{@tip_y}h16"/>
+        <text class="gap-size" x="18" y={@tip_y - 1.0}>
+          "{(machine.gap(step) / 1000.0).to_fixed(1)} mm of air"
+        </text>
+      }
+    </g>
   </svg>
 }
 

@@ -106,3 +106,17 @@ test "the picture shows the follower where its chart does, with room for its spr
     expect rod.y < frame.y and bottom(frame) < bottom(rod) < bottom(picture)
   }
 }
+
+test "the highest throw fits the same box, and starting over brings the cam's size back" {
+  tab = open_still()
+
+  // The picture is 152 mm wide when it isn't zoomed out.
+  usual_scale = box(tab, ".rig").width / 152.0
+  expect cam_scale(tab).is_near(usual_scale, 0.001)
+
+  _ = build(tab, :cycloidal, 30, 800, 2)
+  set(tab, "Cam angle", 360)
+  expect tip_height(tab).is_near(131.2, 0.1) and cam_scale(tab) < usual_scale * 0.6
+  tab.click("Start over")
+  expect cam_scale(tab).is_near(usual_scale, 0.001)
+}

@@ -1,0 +1,69 @@
+// How a machine fits into its picture. The picture's units are millimeters until it zooms out, and
+// y runs down from the center of the shaft.
+import ../rules/machines { Machine }
+import ./outline { base_radius }
+
+pub const top = -136.0
+pub const bottom = 68.0
+pub const width = 152.0
+pub const height = bottom - top
+
+// The spring pushes against a frame along the picture's top, which is this thick at any zoom.
+const frame_thickness = 14.0
+
+// A follower can go this many millimeters up before its spring needs more room.
+const usual_room = 50.0
+
+// `room` is the greatest height that the follower has to be drawn at, in millimeters.
+pub data Stage { room: F64 }
+
+pub fn Stage.new(machine: Machine) -> Stage {
+  // No step of any turn is higher than there's room for.
+  claim every step in 0..machine.journey.size {
+    not (machine.follower_height(step) / 1000.0 > result.room)
+  }
+
+  // And the picture only makes more room than usual for a height that the follower reaches.
+  claim result.room >= 50.0
+  claim result.room == 50.0
+    or any step in 0..machine.journey.size { machine.follower_height(step) / 1000.0 == result.room }
+
+  var room = usual_room
+  for step in 0..machine.journey.size {
+    reached = machine.follower_height(step) / 1000.0
+    if reached > room { room = reached }
+  }
+
+  Stage { room }
+}
+
+// The picture zooms out from its bottom edge, until the top of the throw is where 50 mm was.
+pub fn Stage.zoom(self) -> F64 {
+  claim if @room == 50.0 { result == 1.0 }
+
+  (bottom + base_radius + usual_room) / (bottom + base_radius + @room)
+}
+
+// Where a point of the machine is in the picture.
+pub fn Stage.place(self, y: F64) -> F64 { bottom + (y - bottom) * @zoom() }
+
+// The point of the machine that's drawn at this place in the picture.
+fn Stage.point_at(self, place: F64) -> F64 { bottom + (place - bottom) / @zoom() }
+
+pub fn Stage.frame_top(self) -> F64 { @point_at(top) }
+
+pub fn Stage.frame_bottom(self) -> F64 { @point_at(top + frame_thickness) }
+
+// The spring's two ends, on the follower's collar and under the frame.
+pub fn Stage.spring_ends(self, tip_y: F64) -> (F64, F64) { (tip_y - 17.0, @frame_bottom() + 1.0) }
+
+// However far the picture has zoomed out, the spring stays under the frame, and is never drawn
+// shorter than it is for a 50 mm throw. The bound of a meter is five times the highest throw.
+pub proof fn spring_has_room(stage: Stage, lifted: F64) {
+  require 50.0 <= stage.room <= 1000.0, 0.0 <= lifted <= stage.room
+
+  spec ends = stage.spring_ends(-base_radius - lifted)
+  claim stage.place(ends.1) > top + frame_thickness
+  claim stage.place(ends.0) - stage.place(ends.1) >= 11.99
+  claim stage.place(ends.0) < stage.place(-base_radius - lifted) < bottom
+}

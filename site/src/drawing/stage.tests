@@ -1,0 +1,21 @@
+import ../rules/contact { Rpm, Stiffness }
+import ../rules/samples { AnyCam, WildMachine }
+
+// The proofs take it that a height is a number, and is under a meter.
+fn check_fit(machine: Machine) {
+  stage = Stage(machine)
+  expect 50.0 <= stage.room < 200.0
+  for step in 0..machine.journey.size {
+    lifted = machine.follower_height(step) / 1000.0
+    expect 0.0 <= lifted <= stage.room
+    expect top < stage.place(-base_radius - lifted) < bottom
+  }
+}
+
+test "the tip is in the picture at every step" (drawn: AnyCam, rpm: Rpm, spring: Stiffness) {
+  check_fit(Machine(drawn.cam(), rpm, spring))
+}
+
+test "so is the tip of a throw that outlasts a turn" (wild: WildMachine) {
+  check_fit(wild.machine())
+}
