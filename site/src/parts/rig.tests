@@ -1,5 +1,5 @@
 import test_tabs { BoundingBox, BrowserTab, css }
-import ../chapters/reading { button, control, curve, open_still }
+import ../chapters/reading { attribute, button, control, curve, open_still, points }
 import ../rules/laws { Law }
 import ../rules/machines { Machine }
 import ../rules/samples { cam_of }
@@ -119,4 +119,19 @@ test "the highest throw fits the same box, and starting over brings the cam's si
   expect tip_height(tab).is_near(131.2, 0.1) and cam_scale(tab) < usual_scale * 0.6
   tab.click("Start over")
   expect cam_scale(tab).is_near(usual_scale, 0.001)
+}
+
+// Each stretch of the zigzag has to climb by the wire's own thickness, or no daylight shows.
+fn has_open_coils(tab: BrowserTab) -> Bool {
+  wire =
+    attribute(tab, "#challenge .spring", "stroke-width").to_float() else panic("it has no wire")
+  bends = points(tab, "#challenge .spring")
+  bends.size >= 5 and bends[0].y - bends[1].y >= wire - 0.02
+}
+
+test "the stiffest spring isn't squeezed solid at the top of its throw" {
+  tab = open_still()
+  _ = build(tab, :cycloidal, 30, 800, 24)
+  set(tab, "Cam angle", 70)
+  expect has_open_coils(tab)
 }
