@@ -135,3 +135,17 @@ test "the stiffest spring isn't squeezed solid at the top of its throw" {
   set(tab, "Cam angle", 70)
   expect has_open_coils(tab)
 }
+
+test "every spring keeps its coils apart, and has as many at the top of its throw as at rest" {
+  set_time_limit(120s)
+  tab = open_still()
+  for spring in [2, 4, 8, 12, 16, 20, 24] {
+    for rpm in [500, 770] {
+      machine = build(tab, :cycloidal, 30, rpm, spring)
+      set(tab, "Cam angle", 0)
+      bends = points(tab, "#challenge .spring").size
+      set(tab, "Cam angle", highest_angle(machine))
+      expect has_open_coils(tab) and points(tab, "#challenge .spring").size == bends
+    }
+  }
+}
