@@ -43,8 +43,7 @@ pub fn arc(radius: F64, from: Int, to: Int) -> Text {
 }
 
 // A spring as a zigzag between two heights.
-pub fn coil(bottom: F64, top: F64) -> Text {
-  bends = 10
+pub fn coil(bottom: F64, top: F64, bends: Int) -> Text {
   line_through(List.filled_by(bends + 1, i => Point {
     x: if i % 2 == 0 { -10.0 } else { 10.0 },
     y: bottom + (top - bottom) * F64(i) / F64(bends),

@@ -14,34 +14,35 @@ const frame_thickness = 14.0
 // A follower can go this many millimeters up before its spring needs more room.
 const usual_room = 50.0
 
-// `room` is the greatest height that the follower has to be drawn at, in millimeters.
-pub data Stage { room: F64 }
+// `peak` is the follower's greatest height, in millimeters.
+pub data Stage { peak: F64 }
 
 pub fn Stage.new(machine: Machine) -> Stage {
-  // No step of any turn is higher than there's room for.
+  // No step of any turn is higher than the peak.
   claim every step in 0..machine.journey.size {
-    not (machine.follower_height(step) / 1000.0 > result.room)
+    not (machine.follower_height(step) / 1000.0 > result.peak)
   }
 
-  // And the picture only makes more room than usual for a height that the follower reaches.
-  claim result.room >= 50.0
-  claim result.room == 50.0
-    or any step in 0..machine.journey.size { machine.follower_height(step) / 1000.0 == result.room }
+  // And the picture never makes room for a height that the follower doesn't reach.
+  claim result.peak >= 0.0
+  claim result.peak == 0.0
+    or any step in 0..machine.journey.size { machine.follower_height(step) / 1000.0 == result.peak }
 
-  var room = usual_room
+  var peak = 0.0
   for step in 0..machine.journey.size {
     reached = machine.follower_height(step) / 1000.0
-    if reached > room { room = reached }
+    if reached > peak { peak = reached }
   }
 
-  Stage { room }
+  Stage { peak }
 }
 
 // The picture zooms out from its bottom edge, until the top of the throw is where 50 mm was.
 pub fn Stage.zoom(self) -> F64 {
-  claim if @room == 50.0 { result == 1.0 }
+  claim if @peak <= 50.0 { result == 1.0 }
 
-  (bottom + base_radius + usual_room) / (bottom + base_radius + @room)
+  if @peak <= usual_room { return 1.0 }
+  (bottom + base_radius + usual_room) / (bottom + base_radius + @peak)
 }
 
 // Where a point of the machine is in the picture.
@@ -57,10 +58,16 @@ pub fn Stage.frame_bottom(self) -> F64 { @point_at(top + frame_thickness) }
 // The spring's two ends, on the follower's collar and under the frame.
 pub fn Stage.spring_ends(self, tip_y: F64) -> (F64, F64) { (tip_y - 17.0, @frame_bottom() + 1.0) }
 
+// A thick wire gets fewer than ten bends if they would run together at the top of the throw.
+pub fn Stage.spring_bends(self, wire: F64) -> Int {
+  (foot, head) = @spring_ends(-base_radius - @peak)
+  min(((foot - head) / wire).floor().to_int_clamped(), 10)
+}
+
 // However far the picture has zoomed out, the spring stays under the frame, and is never drawn
 // shorter than it is for a 50 mm throw. The bound of a meter is five times the highest throw.
 pub proof fn spring_has_room(stage: Stage, lifted: F64) {
-  require 50.0 <= stage.room <= 1000.0, 0.0 <= lifted <= stage.room
+  require 0.0 <= lifted <= stage.peak <= 1000.0
 
   spec ends = stage.spring_ends(-base_radius - lifted)
   claim stage.place(ends.1) > top + frame_thickness

@@ -4,10 +4,10 @@ import ../rules/samples { AnyCam, WildMachine }
 // The proofs take it that a height is a number, and is under a meter.
 fn check_fit(machine: Machine) {
   stage = Stage(machine)
-  expect 50.0 <= stage.room < 200.0
+  expect 20.0 <= stage.peak < 200.0
   for step in 0..machine.journey.size {
     lifted = machine.follower_height(step) / 1000.0
-    expect 0.0 <= lifted <= stage.room
+    expect 0.0 <= lifted <= stage.peak
     expect top < stage.place(-base_radius - lifted) < bottom
   }
 }

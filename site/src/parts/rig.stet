@@ -15,6 +15,7 @@ pub view Rig(machine: Machine, step: Int) {
 
   (frame_top, frame_bottom) = (@fit.frame_top(), @fit.frame_bottom())
   (spring_foot, spring_head) = @fit.spring_ends(@tip_y)
+  wire = 0.6 * F64(machine.spring).sqrt()
 
   <svg
     class="rig"
@@ -33,8 +34,8 @@ pub view Rig(machine: Machine, step: Int) {
       </g>
       <path
         class="spring"
-        d={outline.coil(spring_foot, spring_head)}
-        stroke-width={0.6 * F64(machine.spring).sqrt()}
+        d={outline.coil(spring_foot, spring_head, @fit.spring_bends(wire))}
+        stroke-width={wire}
       />
       <path
         class="frame"
