@@ -149,3 +149,20 @@ test "every spring keeps its coils apart, and has as many at the top of its thro
     }
   }
 }
+
+// Whether the label under this element is inside its picture, in type of at least 11 pixels. A line
+// of that is 12 high, and each piece of the label is measured, since the whole may take two lines.
+fn has_readable_label(tab: BrowserTab, parent: Str) -> Bool {
+  picture = tab.bounding_box(css("{parent} .rig"))
+  pieces = tab.bounding_boxes(css("{parent} .gap-size, {parent} .gap-size > *"))
+  not pieces.is_empty() and pieces.all(piece => piece.height >= 12.0 and is_inside(piece, picture))
+}
+
+test "the label of a high throw can be read on the narrowest phone" {
+  tab = open_still()
+  tab.resize(340, 800)
+  _ = build(tab, :cycloidal, 30, 800, 2)
+  set(tab, "Cam angle", 360)
+  expect tab.texts(css("#challenge .gap-size")) == ["131.2 mm of air"]
+  expect has_readable_label(tab, "#challenge")
+}
