@@ -166,3 +166,26 @@ test "the label of a high throw can be read on the narrowest phone" {
   expect tab.texts(css("#challenge .gap-size")) == ["131.2 mm of air"]
   expect has_readable_label(tab, "#challenge")
 }
+
+test "every figure's label can be read, at any width and any zoom" {
+  set_time_limit(120s)
+  tab = open_still()
+  tab.click("Just show me")
+  tab.type(control("guessing", "Machine speed"), "800")
+  tab.type(control("laws", "Cam angle"), "95")
+
+  // Its top is nearest the picture's at 50 mm, and it's longest at the highest throw.
+  (rpm, spring) = each((770, 24), (800, 2))
+  set(tab, "Cam angle", highest_angle(build(tab, :cycloidal, 30, rpm, spring)))
+  figures = ["#fast", ".law-ramp", "#guessing", "#stiffening", "#challenge"]
+  expect tab.count(css(".gap-size")) == figures.size
+  for width in [340, 390, 600, 801, 1280] {
+    tab.resize(width, 800)
+    for figure in figures { expect has_readable_label(tab, figure) }
+
+    // It stands just above the tip and clear of the follower, whatever the zoom.
+    (label, collar) = (box(tab, ".gap-size"), box(tab, ".follower rect"))
+    expect 0.0 <= bottom(box(tab, ".follower path")) - bottom(label) <= 3.0
+    expect 0.0 <= label.x - (collar.x + collar.width) <= 12.0
+  }
+}
