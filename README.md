@@ -75,6 +75,7 @@ That a lift is from 0 to 20 mm, and that a slider's speed or spring is in range,
 - The closing order has a cam of its own.
 - A machine is shown once its bouncing has settled into a pattern. With the softest spring, above about 650 rpm, that can be several turns long. The picture then plays them all, and the charts lay one over another.
 - The picture draws the follower at its true height, to its cam's scale. For a throw past 50 mm it zooms out inside the same box, and keeps that scale through all the machine's turns. A stiff spring is drawn with fewer coils if they would touch at the top of the throw.
+- The "mm of air" label is never under 11 pixels, and takes a second line where one doesn't fit.
 
 ## The code
 

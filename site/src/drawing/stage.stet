@@ -1,7 +1,7 @@
 // How a machine fits into its picture. The picture's units are millimeters until it zooms out, and
 // y runs down from the center of the shaft.
 import ../rules/machines { Machine }
-import ./outline { base_radius }
+import ./outline { Point, base_radius }
 
 pub const top = -136.0
 pub const bottom = 68.0
@@ -47,6 +47,14 @@ pub fn Stage.zoom(self) -> F64 {
 
 // Where a point of the machine is in the picture.
 pub fn Stage.place(self, y: F64) -> F64 { bottom + (y - bottom) * @zoom() }
+
+// How far across and down the picture a point of the machine is, from 0 to 100.
+pub fn Stage.percent_across(self, point: Point) -> Point {
+  Point {
+    x: (50.0 + 100.0 * point.x * @zoom() / width).round_to(2),
+    y: (100.0 * (@place(point.y) - top) / height).round_to(2),
+  }
+}
 
 // The point of the machine that's drawn at this place in the picture.
 fn Stage.point_at(self, place: F64) -> F64 { bottom + (place - bottom) / @zoom() }

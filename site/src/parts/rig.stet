@@ -1,5 +1,5 @@
 // The cam, its follower and its spring, at one step of a journey.
-import ../drawing/outline { base_radius }
+import ../drawing/outline { Point, base_radius }
 import ../drawing/stage { Stage }
 import ../rules/cams { Motion }
 import ../rules/machines { Machine }
@@ -16,47 +16,51 @@ pub view Rig(machine: Machine, step: Int) {
   (frame_top, frame_bottom) = (@fit.frame_top(), @fit.frame_bottom())
   (spring_foot, spring_head) = @fit.spring_ends(@tip_y)
   wire = 0.6 * F64(machine.spring).sqrt()
+  is_in_air = machine.gap(step) >= 100.0
 
-  <svg
-    class="rig"
-    viewBox="{-stage.width / 2.0} {stage.top} {stage.width} {stage.height}"
-    role="img"
-    aria-label="The cam and its follower"
-  >
-    <g transform="translate(0 {@fit.place(0.0)}) scale({@fit.zoom()})">
-      <g class="wheel" transform="rotate({-outline.degrees_at(step)})">
-        <Wheel machine={machine}/>
-      </g>
-      <g class="follower" transform="translate(0 {@tip_y.round_to(2)})">
-        // The rod is long enough to pass through the frame even from the base circle.
-        <path d="M0,0L-3,-8V{frame_top + base_radius - 6.0}H3V-8Z"/>
-        <rect x="-13" y="-16" width="26" height="3.5" rx="1"/>
-      </g>
-      <path
-        class="spring"
-        d={outline.coil(spring_foot, spring_head, @fit.spring_bends(wire))}
-        stroke-width={wire}
-      />
-      <path
-        class="frame"
-        d="M-38,{frame_bottom}h34V{frame_top}h-34ZM4,{frame_bottom}h34V{frame_top}h-34Z"
-      />
-      if machine.steps_since_blow(step, flash_steps) is some(age) {
+  <span class="rig">
+    <svg
+      viewBox="{-stage.width / 2.0} {stage.top} {stage.width} {stage.height}"
+      role="img"
+      aria-label="The cam and its follower"
+    >
+      <g transform="translate(0 {@fit.place(0.0)}) scale({@fit.zoom()})">
+        <g class="wheel" transform="rotate({-outline.degrees_at(step)})">
+          <Wheel machine={machine}/>
+        </g>
+        <g class="follower" transform="translate(0 {@tip_y.round_to(2)})">
+          // The rod is long enough to pass through the frame even from the base circle.
+          <path d="M0,0L-3,-8V{frame_top + base_radius - 6.0}H3V-8Z"/>
+          <rect x="-13" y="-16" width="26" height="3.5" rx="1"/>
+        </g>
         <path
-          class="flash"
-          d={outline.starburst(11.0)}
-          transform="translate(0 {@edge_y})"
-          opacity={1.0 - F64(age) / F64(flash_steps)}
+          class="spring"
+          d={outline.coil(spring_foot, spring_head, @fit.spring_bends(wire))}
+          stroke-width={wire}
         />
-      }
-      if machine.gap(step) >= 100.0 {
-        <path class="gap" d="M0,{@edge_y}V{@tip_y}h16"/>
-        <text class="gap-size" x="18" y={@tip_y - 1.0}>
-          "{(machine.gap(step) / 1000.0).to_fixed(1)} mm of air"
-        </text>
-      }
-    </g>
-  </svg>
+        <path
+          class="frame"
+          d="M-38,{frame_bottom}h34V{frame_top}h-34ZM4,{frame_bottom}h34V{frame_top}h-34Z"
+        />
+        if machine.steps_since_blow(step, flash_steps) is some(age) {
+          <path
+            class="flash"
+            d={outline.starburst(11.0)}
+            transform="translate(0 {@edge_y})"
+            opacity={1.0 - F64(age) / F64(flash_steps)}
+          />
+        }
+        if is_in_air { <path class="gap" d="M0,{@edge_y}V{@tip_y}h16"/> }
+      </g>
+    </svg>
+    // The label is HTML, so that it doesn't shrink with the picture, and can take two lines.
+    if is_in_air {
+      at = @fit.percent_across(Point { x: 16.5, y: @tip_y - 0.5 })
+      <span class="gap-size" aria-hidden="true" style.left="{at.x}%" style.top="{at.y}%">
+        <span>"{(machine.gap(step) / 1000.0).to_fixed(1)} mm"</span> " " <span>"of air"</span>
+      </span>
+    }
+  </span>
 }
 
 // This is a view of its own so that it isn't worked out again at every frame.
