@@ -189,3 +189,19 @@ test "every figure's label can be read, at any width and any zoom" {
     expect 0.0 <= label.x - (collar.x + collar.width) <= 12.0
   }
 }
+
+// How far down its figure each slider is, at each of these widths.
+fn slider_places(tab: BrowserTab, widths: [Int]) -> List<List<F64>> {
+  widths.map(width => {
+    tab.resize(width, 800)
+    top = box(tab, "figure").y
+    tab.bounding_boxes(css("#challenge input")).map(slider => (slider.y - top).round_to(1))
+  })
+}
+
+test "no slider moves on a tablet when a throw grows to two turns" {
+  tab = open_still()
+  before = slider_places(tab, [820])
+  _ = build(tab, :cycloidal, 30, 800, 2)
+  expect slider_places(tab, [820]) == before
+}
