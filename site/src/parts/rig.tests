@@ -205,3 +205,14 @@ test "no slider moves on a tablet when a throw grows to two turns" {
   _ = build(tab, :cycloidal, 30, 800, 2)
   expect slider_places(tab, [820]) == before
 }
+
+test "the sliders stay where they are for any throw, at any width" {
+  set_time_limit(120s)
+  tab = open_still()
+  widths = List.filled_by(17, i => 340 + 40 * i)
+  before = slider_places(tab, widths)
+  for (law, rise, rpm, spring) in [throws[0], throws[3], throws[5]] {
+    _ = build(tab, law, rise, rpm, spring)
+    expect slider_places(tab, widths) == before
+  }
+}
