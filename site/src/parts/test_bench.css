@@ -5,6 +5,10 @@
 .key-flight::before { height: 2px; background: var(--follower) }
 .key-ghost::before { border-top: 2px dashed var(--faint) }
 
+/* These keep room for the words about several turns, so that no slider moves when they come. */
+.caption.one-turn::after { content: " Turn 1 of 2."; visibility: hidden }
+.key-flight.one-turn::after { content: ", over 2 turns"; visibility: hidden }
+
 /* A smaller machine lets a phone show a slider and the charts that it changes at the same time. */
 @media (max-width: 50rem) {
   div.bench-machine { grid-template-columns: min(45%, 13rem) minmax(0, 1fr); grid-template-rows: 1fr 1fr; align-items: end }

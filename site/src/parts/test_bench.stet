@@ -12,7 +12,7 @@ pub view TestBench(chapter: Str, machine: Machine, plots: [Plot], ghost: Str? = 
   <div class="bench-machine">
     <Rig machine={machine} step={@turning.step}/>
     <Playback turning={@turning}/>
-    <p class="caption">
+    <p class="caption" class.one-turn={machine.turns() == 1}>
       "Shown {slow_motion} times slower than life."
       if machine.turns() > 1 {
         " Turn {@turning.step / steps_a_turn + 1} of {machine.turns()}."
@@ -23,7 +23,7 @@ pub view TestBench(chapter: Str, machine: Machine, plots: [Plot], ghost: Str? = 
     <Charts plots={plots} shares={machine.cam.timing} step={@turning.step}/>
     <p class="caption legend">
       <span class="key-lost">"The cam would have to pull"</span>
-      <span class="key-flight">
+      <span class="key-flight" class.one-turn={machine.turns() == 1}>
         "The follower's flight"
         if machine.turns() > 1 { ", over {machine.turns()} turns" }
       </span>
