@@ -1,4 +1,4 @@
-import test_tabs { css, wait }
+import test_tabs { BrowserTab, css, wait }
 import ./reading { attribute, control, curve, open_still, passes }
 
 with test_tabs
@@ -47,4 +47,55 @@ test "a jump speed that the machine can't reach isn't given a number" {
   tab.click("Show it anyway")
   tab.type(control("stiffening", "Spring stiffness"), "24")
   expect tab.texts(css(".gain .amount")) == ["over 800 rpm That's the machine's limit."]
+}
+
+fn jump_cells(tab: BrowserTab) -> List<Text> { tab.texts(css("#closing tbody tr > :nth-child(4)")) }
+
+fn are_hidden(tab: BrowserTab) -> Bool {
+  tab.count(css("#stiffening figure")) == 0
+    and jump_cells(tab) == List<Text>.filled(5, "Guess first")
+}
+
+test "a reshaped cam's speeds wait for its own answer, and the spring and speed are kept" {
+  tab = open_still()
+  tab.click("Run it up")
+  wait(3s)
+  expect tab.has_text(css(".verdict"), "Contact fails at 317 rpm.")
+  tab.type(control("stiffening", "Spring stiffness"), "16")
+  tab.type(control("stiffening", "Machine speed"), "400")
+
+  tab.type(control("reshaping", "Rise"), "45")
+  wait(300ms)
+  expect are_hidden(tab)
+  tab.click("Run it up")
+  wait(600ms)
+  expect tab.is_visible("Still in contact…") and are_hidden(tab)
+
+  wait(200ms)
+  expect tab.has_text(css(".verdict"), "Contact fails at 159 rpm.")
+  expect jump_cells(tab) == ["any speed", "168 rpm", "185 rpm", "167 rpm", "159 rpm"]
+  expect tab.texts(css("#stiffening .slider b")) == ["16 N/mm", "400 rpm"]
+  expect tab.texts(css(".gain .amount")) == ["317 rpm 1.99× the first 159"]
+}
+
+test "being shown the answer counts for only that round" {
+  tab = open_still()
+  tab.click("Just show me")
+  wait(5s)
+  expect tab.texts(css(".gain .amount")) == ["317 rpm"] and jump_cells(tab)[4] == "317 rpm"
+  tab.click("Guess again")
+  expect are_hidden(tab)
+}
+
+test "showing it anyway lasts for the whole visit" {
+  tab = open_still()
+  tab.click("Show it anyway")
+  tab.type(control("reshaping", "Rise"), "60")
+  wait(300ms)
+  for (press, pause) in [("", 0s), ("Run it up", 300ms), ("", 3s), ("Guess again", 0s)] {
+    if press != "" { tab.click(press) }
+    wait(pause)
+    expect tab.texts(css(".gain .amount")) == ["212 rpm"]
+    expect jump_cells(tab) == ["any speed", "224 rpm", "247 rpm", "223 rpm", "212 rpm"]
+  }
 }
