@@ -43,7 +43,7 @@ A turn is worked out at every half degree, with lifts and forces in whole microm
 **The numbers belong together.** It's proved that:
 
 - a machine's motion is its own cam's, and its marks and flight are for its own speed and spring;
-- a round's answer is the jump speed of the cam that it began with;
+- a round's answer is the jump speed of the cam that it began with, and the round counts as answered exactly when its machine is fast enough to lose contact, or has stopped speeding up;
 - a peak load or acceleration is one that some step has, and no step has more;
 - each goal of the order is met, and the order is filled, exactly when the machine does what's asked. A peak of exactly 280 N passes.
 
@@ -61,7 +61,7 @@ That the follower is then drawn at the height that its chart gives is only teste
 - The flight's path, and so the step at which it lands. Generated machines are compared with a closed formula.
 - That every flight does come down, and that the bouncing falls into a pattern.
 - Turning numbers into curves, including the break that a curve has at an impact.
-- All that the views do: which machine each figure gets, drawing its marks, arrows and words, the table's order, and the controls. Page tests read curves and figures back, and compare them with answers that were worked out separately.
+- All that the views do: which machine each figure gets, drawing its marks, arrows and words, the table's order, hiding the jump speeds until the round is answered, and the controls. Page tests read curves and figures back, and compare them with answers that were worked out separately.
 
 That a lift is from 0 to 20 mm, and that a slider's speed or spring is in range, are checked at run time.
 
@@ -71,7 +71,8 @@ That a lift is from 0 to 20 mm, and that a slider's speed or spring is in range,
 - Red is the mark for a loss of contact. A thrown follower stays in the air past the red, so its flight is drawn in its own color. A force of exactly zero isn't marked.
 - A landing on a ramp's top corner gets two arrows, one up for the catch and one down for being let go again. A corner that the follower flies over gets none on the force chart.
 - A rise or a return takes at least 30°. The rest makes up any change, and when it's used up the hold gives way, then the return, then the rise.
-- The spring's figure and the table's jump speeds are hidden until the first answer, or until the reader asks. Changing the cam asks for a new guess.
+- Changing the cam asks for a new guess. The spring's figure and the table's jump speeds are hidden whenever a guess is being asked for, or the machine is still running up to its answer. "Show it anyway" shows them for the rest of the visit.
+- The spring's figure keeps its spring and speed while it's hidden. Its playback starts afresh.
 - The closing order has a cam of its own.
 - A machine is shown once its bouncing has settled into a pattern. With the softest spring, above about 650 rpm, that can be several turns long. The picture then plays them all, and the charts lay one over another.
 - The picture draws the follower at its true height, to its cam's scale. For a throw past 50 mm it zooms out inside the same box, and keeps that scale through all the machine's turns. A stiff spring is drawn with fewer coils if they would touch at the top of the throw.

@@ -91,7 +91,7 @@ view Cell(row: Row, field: Str) {
     } else {
       <b class="impact">"impact"</b>
     }
-    "jump" => if trial.has_seen_answer {
+    "jump" => if trial.may_show_speeds {
       "{jump_text(row)}"
     } else {
       <a href="#guessing">"Guess first"</a>

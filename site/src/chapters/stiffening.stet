@@ -10,6 +10,10 @@ import ../rules/rounds
 import ../trial
 
 pub view Stiffening() {
+  // These are kept here, so that they last while the figure is hidden.
+  var spring: Stiffness = usual_spring
+  var chosen_rpm: Rpm? = none
+
   <section id="stiffening">
     <div class="prose">
       <h2>"Just fit a stiffer spring?"</h2>
@@ -19,8 +23,8 @@ pub view Stiffening() {
         "and then look at what it costs."
       </p>
     </div>
-    if trial.has_seen_answer {
-      <SpringBench/>
+    if trial.may_show_speeds {
+      <SpringBench spring={edit @spring} chosen_rpm={edit @chosen_rpm}/>
     } else {
       <div class="panel dark curtain">
         <p>
@@ -42,10 +46,7 @@ pub view Stiffening() {
   </section>
 }
 
-view SpringBench() {
-  var spring: Stiffness = usual_spring
-  var chosen_rpm: Rpm? = none
-
+view SpringBench(edit spring: Stiffness, edit chosen_rpm: Rpm?) {
   live turn = design.cam.turn()
   live first_jump = contact.jump_speed(@turn, usual_spring)
   live jump = contact.jump_speed(@turn, @spring)

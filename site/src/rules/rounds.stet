@@ -50,6 +50,21 @@ pub fn Round.answer(self) -> Rpm? {
   if @is_speeding_up and @rpm < lowest { none } else { lowest }
 }
 
+// Whether the verdict gives the answer, which may be that the follower never jumps.
+pub fn Round.is_answered(self) -> Bool {
+  // A run gives nothing away until the machine is going fast enough to lose contact.
+  claim if @cam.turn() returns turn {
+    if contact.jump_speed(turn, usual_spring) returns _ {
+      result == (not @is_speeding_up or contact.pulls_anywhere(turn, @rpm, usual_spring))
+    }
+  }
+
+  // A ramp's verdict has no such wait, since it has lost contact even at the idle.
+  claim if @cam.law != :ramp { result == (@verdict() != "Still in contact…") }
+
+  not @is_speeding_up or @answer() is not none
+}
+
 pub fn Round.verdict(self) -> Text {
   if @cam.law == :ramp {
     return "A trick question! A ramp loses contact at its top corners at any speed at all."

@@ -1,5 +1,5 @@
 import ./laws { Law }
-import ./samples { cam_of }
+import ./samples { AnyCam, cam_of }
 
 fn finished(cam: Cam, guess: Rpm?) -> Round {
   var round = Round(cam, guess)
@@ -26,4 +26,8 @@ test "the harshest and gentlest smooth cams jump between the idle and the top sp
     expect (finished(cam_of(law, 30, 0, 30), none).answer() else 0) > idle_rpm
     expect finished(cam_of(law, 180, 0, 180), none).answer() is not none
   }
+}
+
+test "a ramp's round is answered from the start, and no other is" (drawn: AnyCam) {
+  expect Round(drawn.cam(), none).is_answered() == (drawn.law == :ramp)
 }
