@@ -60,3 +60,32 @@ test "each column that can be sorted goes by what it shows, both up and down" {
     expect column(tab, place + 1).map(amount) == upward.reversed()
   }
 }
+
+const usual_order: List<Text> = [
+  "Straight ramp", "Parabolic", "Harmonic", "3-4-5 polynomial", "Cycloidal",
+]
+
+fn run_up(tab: BrowserTab) {
+  tab.click("Run it up")
+  wait(3s)
+}
+
+test "the jump speeds don't sort while they're hidden, and sort again when they return" {
+  tab = open_still()
+  heading = css("#closing thead th:nth-child(4)")
+  tab.click(heading)
+  expect column(tab, 1) == usual_order
+
+  run_up(tab)
+  tab.click("Jumps at")
+  lowest_first: List<Text> = [
+    "Straight ramp", "Cycloidal", "3-4-5 polynomial", "Parabolic", "Harmonic",
+  ]
+  expect column(tab, 1) == lowest_first
+
+  tab.type(control("reshaping", "Rise"), "45")
+  wait(300ms)
+  expect column(tab, 1) == usual_order and tab.attribute(heading, "aria-sort") != "ascending"
+  run_up(tab)
+  expect column(tab, 1) == lowest_first and tab.attribute(heading, "aria-sort") == "ascending"
+}
