@@ -89,3 +89,48 @@ test "the jump speeds don't sort while they're hidden, and sort again when they 
   run_up(tab)
   expect column(tab, 1) == lowest_first and tab.attribute(heading, "aria-sort") == "ascending"
 }
+
+// Rows that look the same in the sorted columns have to stay in their usual order. The parabola and
+// the cycloid have one peak speed, so a hidden second key would show there.
+fn check_visible_order(tab: BrowserTab, number: Int) {
+  (laws, cells) = (column(tab, 1), column(tab, number))
+  for i in 1..laws.size {
+    if cells[i - 1] == cells[i] {
+      expect (usual_order.find(laws[i - 1]) else 5) < (usual_order.find(laws[i]) else 0)
+    }
+  }
+}
+
+test "no heading, and no choice on a phone, orders the rows by something that isn't shown" {
+  set_time_limit(120s)
+  tab = open_still()
+  headings = tab.texts(css("#closing thead th"))
+  for heading in tab.texts(css("#closing th button")) {
+    for _ in 0..2 {
+      tab.click(heading)
+      check_visible_order(tab, (headings.find(heading) else panic("it has no column")) + 1)
+    }
+  }
+
+  tab.resize(390, 800)
+  expect tab.texts(css("#closing option")) == [
+    "Default order",
+    "Peak speed, ascending",
+    "Peak speed, descending",
+    "Peak acceleration, ascending",
+    "Peak acceleration, descending",
+  ]
+}
+
+test "a hidden jump speed doesn't settle another column's ties" {
+  tab = open_still()
+  run_up(tab)
+  tab.click("Peak speed")
+  tab.press_in("Jumps at", "shift+enter")
+  expect column(tab, 1)[3..] == ["Cycloidal", "Parabolic"]
+
+  tab.type(control("reshaping", "Rise"), "45")
+  wait(300ms)
+  expect column(tab, 2) == ["160 mm/s", "251 mm/s", "300 mm/s", "320 mm/s", "320 mm/s"]
+  check_visible_order(tab, 2)
+}
