@@ -66,7 +66,8 @@ view Comparison() {
     data_table.column("law", "Motion law", sortable: false),
     data_table.column("speed", "Peak speed"),
     data_table.column("acceleration", "Peak acceleration"),
-    data_table.column("jump", "Jumps at"),
+    // The order would give hidden speeds away. The table sets that sort aside until they return.
+    data_table.column("jump", "Jumps at", sortable: trial.may_show_speeds),
     data_table.column("onset", "Load arrives", has_data: false),
   ]
   live table = data_table.table(@rows, row => row.law.name, @columns)
