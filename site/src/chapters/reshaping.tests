@@ -89,3 +89,12 @@ test "the dial, its knob, the shading and the playhead all agree about angles" {
   expect knob.x > dial.x + 0.85 * dial.width
   expect (knob.y + knob.height / 2.0).is_near(dial.y + dial.height / 2.0, 1.0)
 }
+
+const ramp_finding = "A ramp has an impact at each corner, however long you make its rise."
+
+test "the sentence about a ramp doesn't put its impacts at the rise's angle" {
+  tab = open_still()
+  tab.click(button("reshaping", "Straight ramp"))
+  tab.type(control("reshaping", "Rise"), "60")
+  expect tab.texts(css("#reshaping .finding")) == [ramp_finding]
+}
