@@ -1,4 +1,5 @@
 import test_tabs { BrowserTab, css }
+import ../rules/samples { AnyCam }
 import ./reading { attribute, button, control, curve, open_still, passes }
 
 with test_tabs
@@ -97,4 +98,8 @@ test "the sentence about a ramp doesn't put its impacts at the rise's angle" {
   tab.click(button("reshaping", "Straight ramp"))
   tab.type(control("reshaping", "Rise"), "60")
   expect tab.texts(css("#reshaping .finding")) == [ramp_finding]
+}
+
+test "no timing changes what's said of a ramp" (drawn: AnyCam) {
+  expect finding(Cam { ..drawn.cam(), law: :ramp }) == ramp_finding
 }
