@@ -86,7 +86,7 @@ pub view Reshaping() {
 fn finding(cam: Cam) -> Text {
   rise = cam.timing.rise
   if cam.law == :ramp {
-    return "A ramp has impacts at {rise}°, and at any other angle you give it."
+    return "A ramp has an impact at each corner, however long you make its rise."
   }
 
   if rise == timing.usual.rise { return "Your rise takes {rise}°. See what happens at 45°." }
