@@ -1,4 +1,4 @@
-import test_tabs { BrowserTab, css, open_blank_tab }
+import test_tabs { BoundingBox, BrowserTab, css, open_blank_tab }
 import ../chapters/reading { curve, open_still, passes, points }
 
 with test_tabs
@@ -81,4 +81,26 @@ test "a touch that's interrupted puts the timing back" {
   expect phases(tab)[0] == "45°"
   tab.cancel_touch()
   expect phases(tab) == ["90°", "60°", "120°", "90°"]
+}
+
+// A knob has a ring of 3 pixels round it, which hides what's behind it too.
+fn covered_names(tab: BrowserTab) -> Int {
+  rings = tab.bounding_boxes(css("#reshaping .knob")).map(knob => BoundingBox {
+    x: knob.x - 3.0,
+    y: knob.y - 3.0,
+    width: knob.width + 6.0,
+    height: knob.height + 6.0,
+  })
+
+  tab.bounding_boxes(css("#reshaping .phase-bar span"))
+    .count(name => rings.any(ring => ring.overlaps(name)))
+}
+
+test "on a phone, the hold's knob doesn't cover its name" {
+  tab = open_still()
+  tab.resize(390, 800)
+  expect covered_names(tab) == 0
+  for name in ["Rise", "Return", "Rest"] {
+    expect tab.texts(css("#reshaping .phase-bar span")).has(name)
+  }
 }
