@@ -1,5 +1,5 @@
 import test_tabs { BoundingBox, BrowserTab, css, open_blank_tab }
-import ../chapters/reading { curve, open_still, passes, points }
+import ../chapters/reading { control, curve, open_still, passes, points }
 
 with test_tabs
 
@@ -103,4 +103,21 @@ test "on a phone, the hold's knob doesn't cover its name" {
   for name in ["Rise", "Return", "Rest"] {
     expect tab.texts(css("#reshaping .phase-bar span")).has(name)
   }
+}
+
+// As the window widens, each phase passes the size at which its name first has room.
+test "no knob covers a name at any width, and a wide figure has all four" {
+  set_time_limit(120s)
+  tab = open_still()
+  (rise, hold, fall) = each((90, 60, 120), (55, 55, 70), (60, 0, 245))
+  for (label, degrees) in [("Rise", rise), ("Hold", hold), ("Return", fall)] {
+    tab.type(control("reshaping", label), "{degrees}")
+  }
+
+  for width in List.filled_by(20, i => 340 + 8 * i) + [600, 801, 1280] {
+    tab.resize(width, 800)
+    expect covered_names(tab) == 0
+  }
+
+  expect tab.texts(css("#reshaping .phase-bar span")).size == if hold == 0 { 3 } else { 4 }
 }
