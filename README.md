@@ -74,6 +74,7 @@ That a lift is from 0 to 20 mm, and that a slider's speed or spring is in range,
 - Changing the cam asks for a new guess. The spring's figure and the table's jump speeds are hidden whenever a guess is being asked for, or the machine is still running up to its answer. "Show it anyway" shows them for the rest of the visit.
 - The spring's figure keeps its spring and speed while it's hidden. Its playback starts afresh.
 - Hidden jump speeds don't sort. A sort by them comes back when they do, unless the reader has chosen another meanwhile. A column that was added to it with Shift goes on sorting by itself.
+- A phase's name is left out of the bar above the charts if it has no room, or would be under a knob.
 - The closing order has a cam of its own.
 - A machine is shown once its bouncing has settled into a pattern. With the softest spring, above about 650 rpm, that can be several turns long. The picture then plays them all, and the charts lay one over another.
 - The picture draws the follower at its true height, to its cam's scale. For a throw past 50 mm it zooms out inside the same box, and keeps that scale through all the machine's turns. A stiff spring is drawn with fewer coils if they would touch at the top of the throw.

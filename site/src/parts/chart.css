@@ -6,6 +6,10 @@
 /* The knobs' track lies over the phase bar. */
 .knobs { position: relative; height: 3.65rem; margin-bottom: -1.75rem }
 
+/* There a name also needs room for half a knob and its ring on each side. "Return" is the long one. */
+@container (max-width: calc(4ch + 1.2rem + 6px)) { .knobs + .charts .phase-bar span { display: none } }
+@container (max-width: calc(6ch + 1.2rem + 6px)) { .knobs + .charts .phase-bar .phase-fall span { display: none } }
+
 .heading { display: flex; justify-content: space-between; gap: 0.5rem; margin: 0.8rem 0 0.35rem; white-space: nowrap }
 .heading b { color: var(--chalk); font-size: 0.95rem }
 .summary { color: var(--chalk); font-size: 0.95rem }

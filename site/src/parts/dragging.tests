@@ -83,17 +83,18 @@ test "a touch that's interrupted puts the timing back" {
   expect phases(tab) == ["90°", "60°", "120°", "90°"]
 }
 
-// A knob has a ring of 3 pixels round it, which hides what's behind it too.
-fn covered_names(tab: BrowserTab) -> Int {
-  rings = tab.bounding_boxes(css("#reshaping .knob")).map(knob => BoundingBox {
-    x: knob.x - 3.0,
-    y: knob.y - 3.0,
-    width: knob.width + 6.0,
-    height: knob.height + 6.0,
-  })
+// A knob is round, and has a ring of 3 pixels that hides what's behind it too.
+fn covers(knob: BoundingBox, name: BoundingBox) -> Bool {
+  (x, y) = (knob.x + knob.width / 2.0, knob.y + knob.height / 2.0)
+  (across, down) =
+    (x - x.clamp(name.x, name.x + name.width), y - y.clamp(name.y, name.y + name.height))
+  across.hypot(down) < knob.width / 2.0 + 3.0
+}
 
+fn covered_names(tab: BrowserTab) -> Int {
+  knobs = tab.bounding_boxes(css("#reshaping .knob"))
   tab.bounding_boxes(css("#reshaping .phase-bar span"))
-    .count(name => rings.any(ring => ring.overlaps(name)))
+    .count(name => knobs.any(knob => covers(knob, name)))
 }
 
 test "on a phone, the hold's knob doesn't cover its name" {
