@@ -78,7 +78,7 @@ pub proof fn spring_has_room(stage: Stage, lifted: F64) {
   require 0.0 <= lifted <= stage.peak <= 1000.0
 
   spec ends = stage.spring_ends(-base_radius - lifted)
-  claim stage.place(ends.1) > top + frame_thickness
+  claim top < stage.place(stage.frame_bottom()) < stage.place(ends.1)
   claim stage.place(ends.0) - stage.place(ends.1) >= 11.99
   claim stage.place(ends.0) < stage.place(-base_radius - lifted) < bottom
 }
