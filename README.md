@@ -9,6 +9,7 @@ Read it from the top:
 3. Guess the speed at which contact fails, and run the machine up to find out.
 4. Fit a stiffer spring, and compare the speed that it buys with the load that it costs.
 5. Fill an order for 600 packs a minute, with every control at once.
+6. Add a springy lever and a sealing jaw, watch the jaw shake, and fill a second order for a delicate film.
 
 Each machine can be paused and turned by hand, waits while its angle slider has the focus, and starts paused if your device asks for less motion. Nothing is saved.
 
@@ -65,9 +66,19 @@ That the follower is then drawn at the height that its chart gives is only teste
 
 That a lift is from 0 to 20 mm, and that a slider's speed or spring is in range, are checked at run time.
 
+## The lever and the second order
+
+- The follower drives a jaw through a lever that rings at 30 to 120 whole Hz, with 5% of critical damping on its flex. The flex is the jaw's height minus the follower's. The lever never changes the follower.
+- The jaw follows the real follower, in the air too. A corner or a landing changes the follower's velocity at once, and not the jaw's. The machine is shown after long running, so ringing carries from each turn into the next.
+- The shake is the jaw's greatest distance from 20 mm at any half-degree step of the hold, both ends included, in any turn. It's shown to 0.001 mm, and a hold of 0° says "no hold".
+- "Levers flex" has a machine of its own, which runs from 100 to 800 rpm. "Use my machine from above" copies the law, timing, spring and speed of "Your turn" once, raises the speed to 100 if it's lower, and leaves the lever alone.
+- The close-up has one scale for each machine, which keeps the jaw in view throughout the hold.
+- The second order wants 450 rpm or more, the first order's other four goals, and a shake of 0.070 mm or less, as shown, on levers of 70, 80 and 90 Hz. The lever slider has no say, and "no hold" fails.
+- The table's shakes are for the reader's timing at 100 rpm, 4 N/mm and 65 Hz. They show before a guess too.
+
 ## Decisions where the brief is silent
 
-- The follower is a rigid 2 kg with a pointed tip, and every spring is squeezed by 10 mm at rest. There's no friction, gravity, flex or rebound.
+- The follower is a rigid 2 kg with a pointed tip, and every spring is squeezed by 10 mm at rest. There's no friction, gravity or rebound, and only the lever flexes.
 - Red is the mark for a loss of contact. A thrown follower stays in the air past the red, so its flight is drawn in its own color. A force of exactly zero isn't marked.
 - A landing on a ramp's top corner gets two arrows, one up for the catch and one down for being let go again. A corner that the follower flies over gets none on the force chart.
 - A rise or a return takes at least 30°. The rest makes up any change, and when it's used up the hold gives way, then the return, then the rise.
