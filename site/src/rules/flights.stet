@@ -69,25 +69,39 @@ fn Follower.advanced(
     :flying(under_way) => under_way
     else => {
       if not contact.is_lost(motion, rpm, spring) { return :riding }
-      Flight { height: F64(motion.lift), velocity: F64(motion.velocity.before) }
+      Flight.thrown_by(motion)
     }
   }
 
-  next = flight.after_a_step(rpm, spring)
+  next = flight.after(1.0, rpm, spring)
   if next.height < F64(next_lift) - rounding_allowance { :landing } else { :flying(next) }
+}
+
+// A follower that leaves the cam keeps the velocity that it came with.
+pub fn Flight.thrown_by(motion: Motion) -> Flight {
+  Flight { height: F64(motion.lift), velocity: F64(motion.velocity.before) }
+}
+
+// How fast the follower swings on its spring, in radians a turn.
+fn swing_rate(rpm: Rpm, spring: Stiffness) -> F64 {
+  radians_a_second = (F64(spring) * 1000.0 / F64(follower_kilograms)).sqrt()
+  radians_a_second * 60.0 / F64(rpm)
 }
 
 // A mass on a spring swings about the spring's free length. This is the exact solution, so no error
 // builds up over a long flight.
-fn Flight.after_a_step(self, rpm: Rpm, spring: Stiffness) -> Flight {
-  radians_a_second = (F64(spring) * 1000.0 / F64(follower_kilograms)).sqrt()
-  radians_a_turn = radians_a_second * 60.0 / F64(rpm)
-  swing = radians_a_turn / F64(steps_a_turn)
+pub fn Flight.after(self, steps: F64, rpm: Rpm, spring: Stiffness) -> Flight {
+  radians_a_turn = swing_rate(rpm, spring)
+  swing = radians_a_turn / F64(steps_a_turn) * steps
   squeeze = @height + F64(preload_squeeze)
   Flight {
     height: squeeze * swing.cos() + @velocity / radians_a_turn * swing.sin() - F64(preload_squeeze),
     velocity: @velocity * swing.cos() - squeeze * radians_a_turn * swing.sin(),
   }
+}
+
+pub fn Flight.acceleration(self, rpm: Rpm, spring: Stiffness) -> F64 {
+  -swing_rate(rpm, spring).powi(2) * (@height + F64(preload_squeeze))
 }
 
 // How far the follower is above a cam that's at this lift.
