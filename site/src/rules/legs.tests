@@ -1,5 +1,5 @@
-import ./contact { Rpm, Stiffness }
-import ./samples { AnyCam, WildMachine, cam_of }
+import ./contact { Stiffness }
+import ./samples { AnyCam, Running, WildMachine, cam_of }
 
 // At 300 rpm the ramp lets go at 0.4 m/s, with the spring squeezed by 30 mm. It's back in
 // 2 × atan(400 / √2000 / 30) / √2000 = 12.958 ms, which is 46.65 steps, and as fast as it left.
@@ -37,8 +37,6 @@ fn check_path(machine: Machine) {
     expect time.is_near(step_time, 1e-12)
   }
 }
-
-type Running = Int where 100 <= it <= 800
 
 test "the legs join up the journey's steps" (drawn: AnyCam, rpm: Running, spring: Stiffness) {
   check_path(Machine(drawn.cam(), rpm, spring))

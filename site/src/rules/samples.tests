@@ -28,6 +28,9 @@ pub fn AnyCam.cam(self) -> Cam {
   cam_of(@law, shortest_stroke + cuts[0], cuts[1] - cuts[0], shortest_stroke + cuts[2] - cuts[1])
 }
 
+// The speeds at which the page gives a machine a lever.
+pub type Running = Int where 100 <= it <= 800
+
 type Racing = Int where 650 <= it <= 800
 
 // A test's parameter for the softest spring at a high speed, where a flight can outlast a turn.
