@@ -29,15 +29,17 @@ pub fn crossing(machine: Machine, step: Int) -> Crossing {
   landing(machine, step, flight)
 }
 
+// A leg whose acceleration changes by `change`, and that gains exactly `gain` in velocity. Joining
+// the accelerations at its two ends would lose a thousandth of a short stroke's velocity.
+fn Leg.gaining(gain: F64, change: F64, time: F64, jolt: F64 = 0.0) -> Leg {
+  Leg { jolt, time, acceleration: gain / time - change / 2.0, jerk: change / time }
+}
+
 fn along_the_cam(machine: Machine, step: Int) -> Leg {
-  velocity = machine.motion(step).velocity
-  (from, to) = (flanks(machine, step).after, flanks(machine, step + 1).before)
-  Leg {
-    jolt: F64(velocity.after - velocity.before),
-    time: step_time,
-    acceleration: F64(from),
-    jerk: F64(to - from) / step_time,
-  }
+  (velocity, next) = (machine.motion(step).velocity, machine.motion(step + 1).velocity)
+  change = flanks(machine, step + 1).before - flanks(machine, step).after
+  jolt = F64(velocity.after - velocity.before)
+  Leg.gaining(F64(next.before - velocity.after), F64(change), step_time, jolt: jolt)
 }
 
 // The cam's acceleration on each side of a step. Only a ramp has corners, and it's straight on both
@@ -51,10 +53,10 @@ fn flanks(machine: Machine, step: Int) -> Sides {
 
 // `share` is how much of the step is flown, and is above zero.
 fn through_the_air(machine: Machine, flight: Flight, share: F64) -> Leg {
-  (rpm, spring, time) = (machine.rpm, machine.spring, share * step_time)
-  from = flight.acceleration(rpm, spring)
-  to = flight.after(share, rpm, spring).acceleration(rpm, spring)
-  Leg { jolt: 0.0, time, acceleration: from, jerk: (to - from) / time }
+  (rpm, spring) = (machine.rpm, machine.spring)
+  end = flight.after(share, rpm, spring)
+  change = end.acceleration(rpm, spring) - flight.acceleration(rpm, spring)
+  Leg.gaining(end.velocity - flight.velocity, change, share * step_time)
 }
 
 // The journey has a landing at the first step after it. A stiff lever on a slow machine swings by a

@@ -134,3 +134,9 @@ test "so it does for the shortest hop, the highest throw and a landing as the tu
   check_jaw(Machine(cam_of(:cycloidal, 30, 60, 120), 800, 2), hertz)
   check_jaw(Machine(cam_of(:ramp, 200, 130, 30), 181, 4), hertz)
 }
+
+// The flex is some 20 mm here, and all but cancels the follower's flight for the one degree of
+// hold.
+test "a small shake is right even when it's what's left of a large flex" {
+  check_jaw(Machine(cam_of(:polynomial, 30, 1, 30), 684, 18), 32)
+}
