@@ -78,12 +78,14 @@ pub fn Scale.depth(self, value: F64) -> F64 { (@high - value) / (@high - @low) *
 
 fn Scale.place(self, point: Point) -> Point { Point { x: point.x, y: @depth(point.y) } }
 
-// A few round numbers to label the axis with.
-pub fn Scale.ticks(self) -> List<Int> {
-  gap = round_number_from((@high - @low) / 5.0)
-  first = (@low / F64(gap)).ceil().to_int_clamped()
-  last = (@high / F64(gap)).floor().to_int_clamped()
-  List.filled_by(last - first + 1, i => (first + i) * gap)
+// A few round numbers to label the axis with. They're counted in hundredths, so that each prints
+// without a tail of digits.
+pub fn Scale.ticks(self) -> List<F64> {
+  (low, high) = (@low * 100.0, @high * 100.0)
+  gap = round_number_from((high - low) / 5.0)
+  first = (low / F64(gap)).ceil().to_int_clamped()
+  last = (high / F64(gap)).floor().to_int_clamped()
+  List.filled_by(last - first + 1, i => F64((first + i) * gap) / 100.0)
 }
 
 fn round_number_from(least: F64) -> Int {

@@ -58,8 +58,8 @@ view Chart(plot: Plot, shares: Timing) {
       <span class="summary" class.alarming={plot.is_alarming}>{plot.summary}</span>
     </div>
     <div class="paper">
-      for tick in scale.ticks() {
-        <span class="tick" aria-hidden="true" style.top="{scale.depth(F64(tick))}%">{tick}</span>
+      for i, tick in scale.ticks() key i {
+        <span class="tick" aria-hidden="true" style.top="{scale.depth(tick)}%">{tick}</span>
       }
       <svg
         viewBox="0 0 360 100"
@@ -75,8 +75,8 @@ view Chart(plot: Plot, shares: Timing) {
             height="100"
           />
         }
-        for tick in scale.ticks() {
-          <path class="grid" class.zero={tick == 0} d="M0,{scale.depth(F64(tick))}H360"/>
+        for i, tick in scale.ticks() key i {
+          <path class="grid" class.zero={tick == 0.0} d="M0,{scale.depth(tick)}H360"/>
         }
         for span in plot.lost key span.first {
           <rect
