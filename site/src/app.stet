@@ -1,6 +1,7 @@
 import ./chapters/challenge { Challenge }
 import ./chapters/closing { Closing }
 import ./chapters/five_ways { FiveWays }
+import ./chapters/flexing { Flexing }
 import ./chapters/guessing { Guessing }
 import ./chapters/opening { Opening }
 import ./chapters/reshaping { Reshaping }
@@ -14,6 +15,7 @@ view Page() {
     <Guessing/>
     <Stiffening/>
     <Challenge/>
+    <Flexing/>
     <Closing/>
   </main>
 }

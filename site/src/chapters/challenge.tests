@@ -20,7 +20,7 @@ test "a stiff spring isn't enough, but longer strokes fill the order" {
 
   tab.type(control("challenge", "Machine speed"), "500")
   expect tab.texts(css(".unmet")) == ["600 rpm or more"]
-  tab.click("Start over")
+  tab.click(button("challenge", "Start over"))
   expect tab.texts(css("#challenge .slider b"))
     == ["90°", "60°", "120°", "90°", "4 N/mm", "600 rpm"]
 }

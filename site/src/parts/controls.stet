@@ -1,6 +1,7 @@
 // The sliders and buttons that set up a machine.
 import ../rules/contact { Rpm, Stiffness, softest_spring, stiffest_spring, top_speed }
 import ../rules/laws { Law }
+import ../rules/levers { Hertz, softest_lever, stiffest_lever }
 import ../rules/timing { Phase, Timing }
 
 pub const slowest_setting = 10
@@ -20,12 +21,12 @@ view Slider(label: Str, number: Int, unit: Str, on.slide: Int, ...input) {
   </label>
 }
 
-pub view SpeedSlider(label: Str, rpm: Rpm, on.slide: Rpm) {
+pub view SpeedSlider(label: Str, rpm: Rpm, slowest: Rpm = slowest_setting, on.slide: Rpm) {
   <Slider
     label={label}
     number={rpm}
     unit=" rpm"
-    min={slowest_setting}
+    min={slowest}
     max={top_speed}
     on.slide={on.slide(value)}
   />
@@ -38,6 +39,17 @@ pub view SpringSlider(spring: Stiffness, on.slide: Stiffness) {
     unit=" N/mm"
     min={softest_spring}
     max={stiffest_spring}
+    on.slide={on.slide(value)}
+  />
+}
+
+pub view LeverSlider(lever: Hertz, on.slide: Hertz) {
+  <Slider
+    label="Lever frequency"
+    number={lever}
+    unit=" Hz"
+    min={softest_lever}
+    max={stiffest_lever}
     on.slide={on.slide(value)}
   />
 }

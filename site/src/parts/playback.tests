@@ -23,7 +23,7 @@ test "tabbing through the whole essay leaves every control as it was" {
   tab.click("Show it anyway")
   settings = css(".slider b, [aria-pressed='true'], .name:has(:checked), .verdict")
   first_settings = tab.texts(settings)
-  expect tab.count(css("[aria-label='Pause']")) == 6
+  expect tab.count(css("[aria-label='Pause']")) == 7
 
   tab.focus("Find out why.")
   for _ in 0..100 {
@@ -32,7 +32,7 @@ test "tabbing through the whole essay leaves every control as it was" {
   }
 
   expect tab.is_focused("Jumps at")
-  expect tab.count(css("[aria-label='Pause']")) == 6
+  expect tab.count(css("[aria-label='Pause']")) == 7
   expect tab.texts(settings) == first_settings
 }
 

@@ -117,7 +117,7 @@ test "the highest throw fits the same box, and starting over brings the cam's si
   _ = build(tab, :cycloidal, 30, 800, 2)
   set(tab, "Cam angle", 360)
   expect tip_height(tab).is_near(131.2, 0.1) and cam_scale(tab) < usual_scale * 0.6
-  tab.click("Start over")
+  tab.click(button("challenge", "Start over"))
   expect cam_scale(tab).is_near(usual_scale, 0.001)
 }
 

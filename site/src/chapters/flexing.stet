@@ -1,0 +1,66 @@
+// A machine whose follower drives a jaw through a springy lever.
+import ../drawing/contact_plots
+import ../drawing/flex_plots
+import ../parts/controls { LawPicker, LeverSlider, SpeedSlider, SpringSlider, TimingSliders }
+import ../parts/test_bench { TestBench }
+import ../rules/cams { Cam }
+import ../rules/contact { Rpm, Stiffness, usual_spring }
+import ../rules/levers { Hertz, Jaw, usual_lever }
+import ../rules/machines { Machine }
+import ../rules/timing
+
+const first_cam = Cam { law: :harmonic, timing: timing.usual }
+const first_rpm = 300
+const slowest_rpm = 100
+
+pub view Flexing() {
+  var cam = first_cam
+  var rpm: Rpm = first_rpm
+  var spring: Stiffness = usual_spring
+  var lever: Hertz = usual_lever
+
+  live machine = Machine(@cam, @rpm, @spring)
+  live jaw = Jaw(@machine, @lever)
+  live follower_plots = [contact_plots.height(@machine), contact_plots.force(@machine)]
+  live plots = @follower_plots[..] + [flex_plots.flex(@jaw)]
+
+  fn start_over() {
+    (@cam, @rpm, @spring, @lever) = (first_cam, first_rpm, usual_spring, usual_lever)
+  }
+
+  <section id="flexing">
+    <div class="prose">
+      <h2>"Levers flex"</h2>
+      <p>
+        "So far the harmonic looks like the winner. But the follower doesn't make the seal. It drives "
+        "a jaw through a lever, and every lever is a little springy. Its " <dfn>"flex"</dfn>
+        " is the jaw's height minus the follower's."
+      </p>
+      <p>
+        "A load that arrives in a sudden step plucks the lever, and it's still ringing when the jaw "
+        "ought to be holding still at 20 mm. The jaw's greatest distance from there during the hold "
+        "is the " <dfn>"shake"</dfn> ". Try each law, and then slide the lever from soft to stiff."
+      </p>
+    </div>
+    <figure class="panel dark bench">
+      <TestBench chapter="flexing" machine={@machine} plots={@plots}/>
+      <div class="settings">
+        <LeverSlider lever={@lever} on.slide={@lever = value}/>
+        <div class="two-up">
+          <SpringSlider spring={@spring} on.slide={@spring = value}/>
+          <SpeedSlider
+            label="Machine speed"
+            rpm={@rpm}
+            slowest={slowest_rpm}
+            on.slide={@rpm = value}
+          />
+        </div>
+      </div>
+      <TimingSliders shares={@cam.timing} on.retime={@cam.timing = value}/>
+      <div class="row">
+        <LawPicker chosen={@cam.law} on.pick={@cam.law = value}/>
+        <button class="ghost end" on.click={start_over()}>"Start over"</button>
+      </div>
+    </figure>
+  </section>
+}

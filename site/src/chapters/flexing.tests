@@ -1,0 +1,136 @@
+import test_tabs { BrowserTab, css }
+import ../rules/laws { Law }
+import ./reading { attribute, button, control, curve, open_still }
+
+with test_tabs
+
+fn set(tab: BrowserTab, label: Str, number: Int, chapter: Str = "flexing") {
+  tab.type(control(chapter, label), "{number}")
+}
+
+fn pick(tab: BrowserTab, law: Law, chapter: Str = "flexing") {
+  tab.click(button(chapter, law.label))
+}
+
+// The timing is the rise, the hold and the return.
+fn build(
+  tab: BrowserTab,
+  law: Law,
+  timing: (Int, Int, Int),
+  spring: Int,
+  rpm: Int,
+  chapter: Str = "flexing",
+) {
+  pick(tab, law, chapter)
+  set(tab, "Return", timing.2, chapter)
+  set(tab, "Hold", timing.1, chapter)
+  set(tab, "Rise", timing.0, chapter)
+  set(tab, "Spring stiffness", spring, chapter)
+  set(tab, "Machine speed", rpm, chapter)
+}
+
+fn summary(tab: BrowserTab, chart: Str = "flex") -> Text {
+  tab.texts(css("#flexing .chart-{chart} .summary")).join("")
+}
+
+fn settings(tab: BrowserTab) -> Text {
+  tab.texts(css("#flexing .slider b, #flexing [aria-pressed='true']")).join(", ")
+}
+
+const first_settings = "65 Hz, 4 N/mm, 300 rpm, 90°, 60°, 120°, 90°, Harmonic"
+
+test "the chapter opens on a harmonic that rings, and the other laws ring more or less" {
+  tab = open_still()
+  expect tab.texts(css("h2"))[4..] == ["Your turn", "Levers flex", "So which curve is best?"]
+  expect settings(tab) == first_settings
+  expect summary(tab, "height") == "stays on the cam" and summary(tab) == "shake: 0.270 mm"
+  flex = curve(tab, "#flexing .chart-flex")
+  for (degrees, wanted) in [(14.0, -0.433), (90.0, 0.27), (104.0, -0.228)] {
+    expect flex.any(point => point.x == degrees and point.y.is_near(wanted, 0.002))
+  }
+
+  for (law, shake) in [(Law.parabolic, "0.381"), (:polynomial, "0.168"), (:cycloidal, "0.105")] {
+    pick(tab, law)
+    expect summary(tab) == "shake: {shake} mm"
+  }
+}
+
+test "a lever can be lucky, and on a soft one the cycloid loses" {
+  tab = open_still()
+  for (law, lever, shake) in [
+    (Law.parabolic, 80, "0.020"),
+    (:cycloidal, 80, "0.033"),
+    (:cycloidal, 30, "2.857"),
+    (:harmonic, 30, "0.086"),
+  ] {
+    pick(tab, law)
+    set(tab, "Lever frequency", lever)
+    expect summary(tab) == "shake: {shake} mm"
+  }
+}
+
+// All that a figure says about its follower.
+fn follower(tab: BrowserTab, chapter: Str) -> List<Text> {
+  drawn = [
+    attribute(tab, "#{chapter} .rig .lost", "d"),
+    attribute(tab, "#{chapter} .chart-height .lost-edges", "d"),
+    attribute(tab, "#{chapter} .chart-height .line-flight", "d"),
+    attribute(tab, "#{chapter} .chart-force .lost-edges", "d"),
+    attribute(tab, "#{chapter} .chart-force .line-main", "d"),
+    attribute(tab, "#{chapter} .chart-force .impact-upward", "aria-label"),
+  ]
+  drawn[..] + tab.texts(css("#{chapter} :is(.chart-height, .chart-force) .summary"))
+}
+
+test "a thrown follower is that of Your turn on any lever, and a stiffer spring calms its jaw" {
+  tab = open_still()
+  set(tab, "Machine speed", 400, "challenge")
+  pick(tab, :cycloidal)
+  set(tab, "Machine speed", 400)
+  expect summary(tab, "height").starts_with("jumps by") and summary(tab) == "shake: 2.603 mm"
+  for lever in [30, 120, 65] {
+    set(tab, "Lever frequency", lever)
+    expect follower(tab, "flexing") == follower(tab, "challenge")
+  }
+
+  set(tab, "Spring stiffness", 7)
+  expect summary(tab, "height") == "stays on the cam" and summary(tab) == "shake: 0.335 mm"
+}
+
+// How far across a chart each arrow is, and whether it reaches the top.
+fn arrows(tab: BrowserTab, chart: Str) -> List<(F64, Bool)> {
+  top = tab.bounding_box(css("#flexing .chart-{chart} svg")).y
+  tab.bounding_boxes(css("#flexing .chart-{chart} .impact")).map(box => (box.x, box.y == top))
+}
+
+test "the flex chart flags the force chart's impacts, for a ramp and for a bounce of two turns" {
+  tab = open_still()
+  pick(tab, :ramp)
+  expect summary(tab) == "shake: 2.316 mm"
+  expect arrows(tab, "flex") == arrows(tab, "force") and arrows(tab, "flex").size == 6
+
+  build(tab, :cycloidal, (30, 60, 120), 2, 800)
+  expect tab.has_text(css("#flexing .bench-machine"), "Turn 1 of 2.")
+  expect (summary(tab).split(' ').list()[1].to_float() else 0.0).is_near(80.0, 4.0)
+  expect arrows(tab, "flex") == arrows(tab, "force") and arrows(tab, "flex").size == 2
+}
+
+test "a hold of 0° still has its flex, but no shake" {
+  tab = open_still()
+  set(tab, "Hold", 0)
+  expect summary(tab) == "no hold" and curve(tab, "#flexing .chart-flex").size == 720
+}
+
+test "the sliders have their own ranges, and starting over resets them all" {
+  tab = open_still()
+  for (label, least, most) in [("Machine speed", "100", "800"), ("Lever frequency", "30", "120")] {
+    slider = control("flexing", label)
+    expect tab.attribute(slider, "min") == least and tab.attribute(slider, "max") == most
+  }
+
+  build(tab, :ramp, (40, 50, 60), 9, 700)
+  set(tab, "Lever frequency", 31)
+  expect settings(tab) == "31 Hz, 9 N/mm, 700 rpm, 40°, 50°, 60°, 210°, Straight ramp"
+  tab.click(button("flexing", "Start over"))
+  expect settings(tab) == first_settings
+}
