@@ -8,12 +8,13 @@ import ../rules/contact { Rpm, Stiffness, usual_spring }
 import ../rules/machines { Machine }
 import ../rules/order { Goal, wanted_rpm }
 
-pub view Challenge() {
-  // This isn't the reader's cam from above, so the puzzle always starts unsolved.
-  var cam = cams.usual
-  var rpm: Rpm = wanted_rpm
-  var spring: Stiffness = usual_spring
+// This isn't the reader's cam from above, so the puzzle always starts unsolved. The next chapter
+// can copy it.
+pub var cam = cams.usual
+pub var rpm: Rpm = wanted_rpm
+pub var spring: Stiffness = usual_spring
 
+pub view Challenge() {
   live machine = Machine(@cam, @rpm, @spring)
   live plots = [contact_plots.height(@machine), contact_plots.force(@machine)]
 

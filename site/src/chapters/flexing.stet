@@ -8,6 +8,7 @@ import ../rules/contact { Rpm, Stiffness, usual_spring }
 import ../rules/levers { Hertz, Jaw, usual_lever }
 import ../rules/machines { Machine }
 import ../rules/timing
+import ./challenge
 
 const first_cam = Cam { law: :harmonic, timing: timing.usual }
 const first_rpm = 300
@@ -23,6 +24,10 @@ pub view Flexing() {
   live jaw = Jaw(@machine, @lever)
   live follower_plots = [contact_plots.height(@machine), contact_plots.force(@machine)]
   live plots = @follower_plots[..] + [flex_plots.flex(@jaw)]
+
+  fn copy_from_above() {
+    (@cam, @rpm, @spring) = (challenge.cam, max(challenge.rpm, slowest_rpm), challenge.spring)
+  }
 
   fn start_over() {
     (@cam, @rpm, @spring, @lever) = (first_cam, first_rpm, usual_spring, usual_lever)
@@ -59,7 +64,10 @@ pub view Flexing() {
       <TimingSliders shares={@cam.timing} on.retime={@cam.timing = value}/>
       <div class="row">
         <LawPicker chosen={@cam.law} on.pick={@cam.law = value}/>
-        <button class="ghost end" on.click={start_over()}>"Start over"</button>
+        <div class="row end">
+          <button on.click={copy_from_above()}>"Use my machine from above"</button>
+          <button class="ghost" on.click={start_over()}>"Start over"</button>
+        </div>
       </div>
     </figure>
   </section>

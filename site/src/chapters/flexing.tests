@@ -134,3 +134,24 @@ test "the sliders have their own ranges, and starting over resets them all" {
   tab.click(button("flexing", "Start over"))
   expect settings(tab) == first_settings
 }
+
+test "the machine from above is copied once, at 100 rpm or more, and the lever stays" {
+  tab = open_still()
+  build(tab, :harmonic, (130, 60, 130), 6, 600, "challenge")
+  expect tab.has_text(css("#challenge"), "Ship it!") and settings(tab) == first_settings
+  tab.click("Use my machine from above")
+  expect summary(tab) == "shake: 0.229 mm"
+  set(tab, "Lever frequency", 30)
+  expect summary(tab) == "shake: 11.603 mm"
+
+  set(tab, "Machine speed", 50, "challenge")
+  pick(tab, :parabolic, "challenge")
+  expect settings(tab) == "30 Hz, 6 N/mm, 600 rpm, 130°, 60°, 130°, 40°, Harmonic"
+  tab.click("Use my machine from above")
+  expect settings(tab) == "30 Hz, 6 N/mm, 100 rpm, 130°, 60°, 130°, 40°, Parabolic"
+
+  // Nothing goes back the other way.
+  tab.click(button("flexing", "Start over"))
+  expect tab.texts(css("#challenge .slider b"))
+    == ["130°", "60°", "130°", "40°", "6 N/mm", "50 rpm"]
+}
