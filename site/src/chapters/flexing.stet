@@ -1,6 +1,7 @@
 // A machine whose follower drives a jaw through a springy lever.
 import ../drawing/contact_plots
 import ../drawing/flex_plots
+import ../parts/close_up { CloseUp }
 import ../parts/controls { LawPicker, LeverSlider, SpeedSlider, SpringSlider, TimingSliders }
 import ../parts/test_bench { TestBench }
 import ../rules/cams { Cam }
@@ -48,7 +49,9 @@ pub view Flexing() {
       </p>
     </div>
     <figure class="panel dark bench">
-      <TestBench chapter="flexing" machine={@machine} plots={@plots}/>
+      <TestBench chapter="flexing" machine={@machine} plots={@plots}>
+        view detail(step) { <CloseUp jaw={@jaw} step={step}/> }
+      </TestBench>
       <div class="settings">
         <LeverSlider lever={@lever} on.slide={@lever = value}/>
         <div class="two-up">

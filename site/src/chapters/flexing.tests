@@ -1,4 +1,4 @@
-import test_tabs { BrowserTab, css }
+import test_tabs { BoundingBox, BrowserTab, css, wait }
 import ../rules/laws { Law }
 import ./reading { attribute, button, control, curve, open_still }
 
@@ -154,4 +154,71 @@ test "the machine from above is copied once, at 100 rpm or more, and the lever s
   tab.click(button("flexing", "Start over"))
   expect tab.texts(css("#challenge .slider b"))
     == ["130°", "60°", "130°", "40°", "6 N/mm", "50 rpm"]
+}
+
+fn box(tab: BrowserTab, part: Str) -> BoundingBox { tab.bounding_box(css("#flexing {part}")) }
+
+fn middle(of: BoundingBox) -> F64 { of.y + of.height / 2.0 }
+
+fn marks(tab: BrowserTab) -> List<Text> { tab.texts(css("#flexing .mark")) }
+
+// How many millimeters above the seal line the jaw is drawn, going by the close-up's own marks.
+fn drawn_offset(tab: BrowserTab) -> F64 {
+  reach = marks(tab)[0].cut(' ').0.to_float() else panic("it shows no scale")
+  places = tab.bounding_boxes(css("#flexing .mark")).map(middle)
+  (places[1] - middle(box(tab, ".jaw"))) / (places[1] - places[0]) * reach
+}
+
+test "the close-up makes the opening shake plain on the narrowest phone" {
+  tab = open_still()
+  tab.resize(340, 800)
+  expect marks(tab) == ["+0.5 mm", "seal at 20 mm", "−0.5 mm"]
+  expect tab.bounding_boxes(css("#flexing .mark")).all(mark => mark.height >= 11.0)
+
+  set(tab, "Cam angle", 90)
+  above = middle(box(tab, ".window")) - middle(box(tab, ".jaw"))
+  expect drawn_offset(tab).is_near(0.27, 0.002) and above > box(tab, ".jaw").height / 2.0
+  expect tab.texts(css("#flexing .offset")) == ["jaw 0.270 mm above"]
+
+  set(tab, "Cam angle", 104)
+  below = middle(box(tab, ".jaw")) - middle(box(tab, ".window"))
+  expect drawn_offset(tab).is_near(-0.228, 0.002) and below > box(tab, ".jaw").height / 2.0
+  expect tab.texts(css("#flexing .offset")) == ["jaw 0.228 mm below"] and above + below >= 8.0
+
+  // The lever runs from the follower, which is on the seal line, to the jaw.
+  expect attribute(tab, "#flexing .seal-line", "d") == "M0,50H100"
+  expect attribute(tab, "#flexing .lever", "d") == "M10,50C26,50 32,67.33 48,67.33"
+}
+
+test "the jaw stays in view through both holds of a long bounce, at one scale" {
+  set_time_limit(120s)
+  tab = open_still()
+  build(tab, :cycloidal, (30, 60, 120), 2, 800)
+  var most = 0.0
+  for turn in 0..2 {
+    for degrees in 30..=90 {
+      set(tab, "Cam angle", 360 * turn + degrees)
+      (window, jaw) = (box(tab, ".window"), box(tab, ".jaw"))
+      expect window.y <= jaw.y and jaw.y + jaw.height <= window.y + window.height
+      expect marks(tab)[0] == "+100 mm"
+      most = max(most, drawn_offset(tab).abs())
+    }
+  }
+
+  expect most.is_near(80.0, 4.0)
+}
+
+test "the close-up waits with its machine, and plays with it" {
+  tab = open_still()
+  tab.set_frame_rate(10)
+  tab.focus(control("flexing", "Play"))
+  wait(500ms)
+  expect tab.texts(css("#flexing .offset")) == ["jaw 0.270 mm above"]
+
+  // 300 rpm, slowed 15 times, is 120° a second, so this ends in the rest.
+  tab.click(control("flexing", "Play"))
+  wait(2s)
+  tab.click(control("flexing", "Pause"))
+  expect 280 < (tab.value(control("flexing", "Cam angle")).to_int() else 0) < 360
+  expect drawn_offset(tab).is_near(-20.0, 0.3)
 }

@@ -82,17 +82,19 @@ fn Scale.place(self, point: Point) -> Point { Point { x: point.x, y: @depth(poin
 // without a tail of digits.
 pub fn Scale.ticks(self) -> List<F64> {
   (low, high) = (@low * 100.0, @high * 100.0)
-  gap = round_number_from((high - low) / 5.0)
+  gap = round_number_from(((high - low) / 5.0).ceil().to_int_clamped())
   first = (low / F64(gap)).ceil().to_int_clamped()
   last = (high / F64(gap)).floor().to_int_clamped()
   List.filled_by(last - first + 1, i => F64((first + i) * gap) / 100.0)
 }
 
-fn round_number_from(least: F64) -> Int {
+pub fn round_number_from(least: Int) -> Int {
+  claim result >= least
+
   var power = 1
   loop {
     for digit in [1, 2, 5] {
-      if F64(digit * power) >= least { return digit * power }
+      if digit * power >= least { return digit * power }
     }
 
     power *= 10

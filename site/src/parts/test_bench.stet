@@ -6,7 +6,14 @@ import ./chart { Charts }
 import ./playback { Playback, shaft, slow_motion }
 import ./rig { Rig }
 
-pub view TestBench(chapter: Str, machine: Machine, plots: [Plot], ghost: Str? = none) {
+// `detail` is drawn under the machine, and is given its step.
+pub view TestBench(
+  chapter: Str,
+  machine: Machine,
+  plots: [Plot],
+  ghost: Str? = none,
+  detail: view(Int) = view(_) {},
+) {
   live turning = shaft(chapter, machine.rpm, first_degree: 90, turns: machine.turns())
 
   <div class="bench-machine">
@@ -18,6 +25,7 @@ pub view TestBench(chapter: Str, machine: Machine, plots: [Plot], ghost: Str? = 
         " Turn {@turning.step / steps_a_turn + 1} of {machine.turns()}."
       }
     </p>
+    detail(@turning.step)
   </div>
   <div class="bench-charts">
     <Charts plots={plots} shares={machine.cam.timing} step={@turning.step}/>

@@ -1,0 +1,30 @@
+import ../rules/contact { Stiffness }
+import ../rules/levers { Hertz }
+import ../rules/machines { Machine }
+import ../rules/samples { AnyCam, Running, WildMachine }
+
+fn check_view(jaw: Jaw) {
+  shake = jaw.shake() else return
+  (gauge, timing) = (Gauge(jaw), jaw.machine.cam.timing)
+  for turn in 0..jaw.machine.turns() {
+    for step in (2 * timing.rise)..=(2 * (timing.rise + timing.hold)) {
+      expect 12.0 <= gauge.depth(F64(jaw.height(720 * turn + step))) <= 88.0
+    }
+  }
+
+  // It doesn't zoom out so far that the shake is lost.
+  expect gauge.reach == 500 or 2 * gauge.reach <= 5 * shake
+}
+
+test "the jaw is in view at every step of the hold" (
+  drawn: AnyCam,
+  rpm: Running,
+  spring: Stiffness,
+  hertz: Hertz,
+) {
+  check_view(Jaw(Machine(drawn.cam(), rpm, spring), hertz))
+}
+
+test "so it is in every turn of a long bounce" (wild: WildMachine, hertz: Hertz) {
+  check_view(Jaw(wild.machine(), hertz))
+}
