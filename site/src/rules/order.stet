@@ -20,7 +20,7 @@ pub fn Goal.label(self) -> Text {
 }
 
 // What the customer asked for, with the numbers written out.
-spec fn is_as_ordered(goal: Goal, machine: Machine) -> Bool {
+pub spec fn is_as_ordered(goal: Goal, machine: Machine) -> Bool {
   keeps_contact = not contact.pulls_anywhere(machine.turn, machine.rpm, machine.spring)
   match goal {
     :speed => machine.rpm >= 600
