@@ -39,6 +39,8 @@ main > section { margin-top: 5rem }
 .rise-word { background: #52d6b8 }
 .lost-word { background: #ff9c94 }
 .impact-word { background: var(--impact) }
+details.prose { padding: 0; border: 0 }
+details.prose summary { font-size: inherit }
 .prose .finding { padding: 0.2em 0 0.2em 0.9em; border-left: 4px solid var(--follower); font-style: italic }
 
 .panel {

@@ -1,6 +1,6 @@
 // A customer's order to fill, with every control at once.
-import icons { Icon }
 import ../drawing/contact_plots
+import ../parts/checklist { Check, Checklist }
 import ../parts/controls { LawPicker, SpeedSlider, SpringSlider, TimingSliders }
 import ../parts/test_bench { TestBench }
 import ../rules/cams
@@ -28,7 +28,7 @@ pub view Challenge() {
       </p>
     </div>
     <figure class="panel dark bench">
-      <Checklist machine={@machine}/>
+      <Goals machine={@machine}/>
       <TestBench chapter="challenge" machine={@machine} plots={@plots}/>
       <TimingSliders shares={@cam.timing} on.retime={@cam.timing = value}/>
       <div class="two-up">
@@ -55,23 +55,10 @@ pub view Challenge() {
   </section>
 }
 
-view Checklist(machine: Machine) {
-  is_filled = order.is_filled(machine)
-
-  <div class="checklist" class.filled={is_filled}>
-    <p role="status">
-      if is_filled { "Ship it!" } else { "Not yet" }
-    </p>
-    <ul>
-      for goal in Goal.all {
-        is_met = goal.is_met(machine)
-        <li class={if is_met { "met" } else { "unmet" }}>
-          <span role="img" aria-label={if is_met { "Met:" } else { "Not met:" }}>
-            <Icon name={if is_met { icons.circle_check } else { icons.circle_x }}/>
-          </span>
-          {goal.label()}
-        </li>
-      }
-    </ul>
-  </div>
+view Goals(machine: Machine) {
+  <Checklist is_filled={order.is_filled(machine)}>
+    for goal in Goal.all {
+      <Check is_met={goal.is_met(machine)}>{goal.label()}</Check>
+    }
+  </Checklist>
 }

@@ -5,8 +5,6 @@ ul { flex: 1 1 18rem; display: flex; flex-wrap: wrap; justify-content: space-bet
 li, li span { display: flex; align-items: center; gap: 0.35rem; margin: 0 }
 .met { color: var(--good) }
 .unmet { color: var(--costly) }
-details { padding: 0; border: 0 }
-summary { font-size: inherit }
 
 @media (max-width: 50rem) {
   .checklist { position: sticky; top: 0.25rem; z-index: 2; padding: 0.5rem 0.75rem; row-gap: 0.2rem }
