@@ -1,25 +1,28 @@
-import test_tabs { css }
+import test_tabs { BrowserTab, css }
 import ./reading { attribute, button, control, open_still }
 
 with test_tabs
 
+fn verdict(tab: BrowserTab) -> Text { tab.texts(css("#challenge .checklist p")).join("") }
+
 test "a stiff spring isn't enough, but longer strokes fill the order" {
   tab = open_still()
-  expect tab.texts(css(".unmet")) == ["Never jumps", "Peak of 280 N or less"]
+  expect tab.texts(css("#challenge .unmet")) == ["Never jumps", "Peak of 280 N or less"]
   tab.type(control("challenge", "Spring stiffness"), "16")
-  expect tab.texts(css(".unmet")) == ["Peak of 280 N or less"] and tab.is_visible("Not yet")
+  expect tab.texts(css("#challenge .unmet")) == ["Peak of 280 N or less"]
+    and verdict(tab) == "Not yet"
 
   tab.click(button("challenge", "Harmonic"))
   tab.type(control("challenge", "Rise"), "120")
   tab.type(control("challenge", "Spring stiffness"), "6")
-  expect tab.count(css(".met")) == 5 and tab.is_visible("Ship it!")
+  expect tab.count(css("#challenge .met")) == 5 and verdict(tab) == "Ship it!"
 
   // The rise starts with 60 N of spring, and 2 kg × π²/2 × 0.02 m × 30² = 177.7 N of inertia.
   expect tab.texts(css("#challenge .summary")) == ["stays on the cam", "peak: 238 N"]
   expect tab.value(control("reshaping", "Rise")) == "90"
 
   tab.type(control("challenge", "Machine speed"), "500")
-  expect tab.texts(css(".unmet")) == ["600 rpm or more"]
+  expect tab.texts(css("#challenge .unmet")) == ["600 rpm or more"]
   tab.click(button("challenge", "Start over"))
   expect tab.texts(css("#challenge .slider b"))
     == ["90°", "60°", "120°", "90°", "4 N/mm", "600 rpm"]
@@ -33,11 +36,11 @@ test "the checklist and the chart agree at the edge of the load limit" {
   tab.type(control("challenge", "Spring stiffness"), "9")
   tab.type(control("challenge", "Machine speed"), "604")
   peak = css("#challenge .chart-force .summary")
-  expect tab.texts(peak) == ["peak: 280 N"] and tab.is_visible("Ship it!")
+  expect tab.texts(peak) == ["peak: 280 N"] and verdict(tab) == "Ship it!"
 
   tab.type(control("challenge", "Machine speed"), "605")
-  expect tab.texts(peak) == ["peak: 281 N"] and tab.is_visible("Not yet")
-  expect tab.texts(css(".unmet")) == ["Peak of 280 N or less"]
+  expect tab.texts(peak) == ["peak: 281 N"] and verdict(tab) == "Not yet"
+  expect tab.texts(css("#challenge .unmet")) == ["Peak of 280 N or less"]
 }
 
 // A 30° cycloid at 800 rpm lets go at 15.5°, at 6.38 m/s with 20.7 mm of squeeze. On a 2 N/mm

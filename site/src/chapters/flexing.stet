@@ -1,11 +1,13 @@
 // A machine whose follower drives a jaw through a springy lever.
 import ../drawing/contact_plots
 import ../drawing/flex_plots
+import ../parts/checklist { Check, Checklist }
 import ../parts/close_up { CloseUp }
 import ../parts/controls { LawPicker, LeverSlider, SpeedSlider, SpringSlider, TimingSliders }
 import ../parts/test_bench { TestBench }
 import ../rules/cams { Cam }
 import ../rules/contact { Rpm, Stiffness, usual_spring }
+import ../rules/film_order { Inspection, tried_levers }
 import ../rules/levers { Hertz, Jaw, usual_lever }
 import ../rules/machines { Machine }
 import ../rules/timing
@@ -47,8 +49,14 @@ pub view Flexing() {
         "ought to be holding still at 20 mm. The jaw's greatest distance from there during the hold "
         "is the " <dfn>"shake"</dfn> ". Try each law, and then slide the lever from soft to stiff."
       </p>
+      <p>
+        "Then there's a second order to fill. It's only {film_order.wanted_rpm} packs a minute, but the "
+        "film is delicate. No two levers are alike, and one can be lucky, so this customer tries "
+        "three, and goes by the worst."
+      </p>
     </div>
     <figure class="panel dark bench">
+      <Goals machine={@machine}/>
       <TestBench chapter="flexing" machine={@machine} plots={@plots}>
         view detail(step) { <CloseUp jaw={@jaw} step={step}/> }
       </TestBench>
@@ -73,5 +81,34 @@ pub view Flexing() {
         </div>
       </div>
     </figure>
+    <details class="prose">
+      <summary>"A hint"</summary>
+      <p>
+        "Run no faster than you must, and pick a law whose load arrives gradually. The rise comes "
+        "just before the seal, so give it more of the spare degrees than the return. Then fit a "
+        "spring that holds. The lever slider won't help."
+      </p>
+    </details>
   </section>
+}
+
+view Goals(machine: Machine) {
+  live inspection = Inspection(machine)
+
+  <Checklist is_filled={@inspection.is_filled()}>
+    for i, goal in film_order.goals key i {
+      <Check is_met={@inspection.meets(goal)}>
+        {goal.label()}
+        if goal == :shake { <Shakes shakes={@inspection.shakes}/> }
+      </Check>
+    }
+  </Checklist>
+}
+
+view Shakes(shakes: [Int?]) {
+  <div class="shakes">
+    for i, hertz in tried_levers key i {
+      <span><small>"{hertz} Hz"</small> " {flex_plots.shake_text(shakes[i])}"</span>
+    }
+  </div>
 }

@@ -222,3 +222,90 @@ test "the close-up waits with its machine, and plays with it" {
   expect 280 < (tab.value(control("flexing", "Cam angle")).to_int() else 0) < 360
   expect drawn_offset(tab).is_near(-20.0, 0.3)
 }
+
+fn verdict(tab: BrowserTab) -> Text { tab.texts(css("#flexing .checklist p")).join("") }
+
+fn shakes(tab: BrowserTab) -> List<Text> { tab.texts(css("#flexing .shakes > span")) }
+
+fn misses_only_the_shake(tab: BrowserTab) -> Bool {
+  unmet = tab.texts(css("#flexing .unmet"))
+  verdict(tab) == "Not yet" and unmet.size == 1 and unmet[0].starts_with("Shakes 0.070 mm or less")
+}
+
+test "the first order's winner shakes too much for the second" {
+  tab = open_still()
+  build(tab, :harmonic, (130, 60, 130), 6, 600, "challenge")
+  tab.click("Use my machine from above")
+  expect misses_only_the_shake(tab)
+  expect tab.texts(css("#flexing .met")) == [
+    "450 rpm or more",
+    "Holds for 60° or more",
+    "Rests for 40° or more",
+    "Never jumps",
+    "Peak of 280 N or less",
+  ]
+}
+
+test "the second order goes by the worst of three levers, wherever the slider is" {
+  tab = open_still()
+  build(tab, :cycloidal, (140, 60, 110), 6, 450)
+  for lever in [65, 30] {
+    set(tab, "Lever frequency", lever)
+    expect shakes(tab) == ["70 Hz 0.058 mm", "80 Hz 0.051 mm", "90 Hz 0.042 mm"]
+    expect verdict(tab) == "Ship it!" and tab.count(css("#flexing .met")) == 6
+  }
+
+  expect tab.has_text(css("#challenge .checklist"), "Not yet")
+
+  pick(tab, :parabolic)
+  set(tab, "Lever frequency", 80)
+  expect summary(tab) == "shake: 0.051 mm" and misses_only_the_shake(tab)
+  expect shakes(tab) == ["70 Hz 0.211 mm", "80 Hz 0.051 mm", "90 Hz 0.169 mm"]
+
+  build(tab, :polynomial, (146, 60, 101), 7, 450)
+  expect verdict(tab) == "Ship it!"
+}
+
+test "a shake that's shown as 0.070 mm passes, and no hold fails" {
+  tab = open_still()
+  build(tab, :polynomial, (139, 60, 100), 7, 470)
+  expect shakes(tab)[2] == "90 Hz 0.070 mm" and verdict(tab) == "Ship it!"
+  set(tab, "Hold", 0)
+  expect shakes(tab) == ["70 Hz no hold", "80 Hz no hold", "90 Hz no hold"]
+  expect tab.count(css("#flexing .unmet .shakes")) == 1 and verdict(tab) == "Not yet"
+}
+
+test "the hint is folded until it's asked for" {
+  tab = open_still()
+  expect not tab.is_visible(css("#flexing details p"))
+  tab.click(css("#flexing summary"))
+  expect tab.is_visible(css("#flexing details p"))
+}
+
+// Where each slider is in the figure, at each of these widths. Nothing may spill on the way.
+fn slider_places(tab: BrowserTab, widths: [Int]) -> List<List<(F64, F64, F64)>> {
+  widths.map(width => {
+    tab.resize(width, 800)
+    for part in ["html", "#flexing .checklist", "#flexing .close-up"] {
+      expect not tab.overflows_horizontally(css(part))
+    }
+
+    top = box(tab, "figure").y
+    tab.bounding_boxes(css("#flexing input"))
+      .map(slider => (slider.x.round_to(1), (slider.y - top).round_to(1), slider.width.round_to(1)))
+  })
+}
+
+test "the figure fits, and its sliders stay put, for the longest and the shortest readings" {
+  set_time_limit(120s)
+  tab = open_still()
+  widths = [340, 360, 390, 460, 500, 620, 800, 801, 860, 940, 1020, 1280]
+  before = slider_places(tab, widths)
+  set(tab, "Lever frequency", 120)
+  for (timing, spring, rpm) in [
+    ((30, 160, 120), 2, 800), ((330, 0, 30), 24, 100), ((140, 60, 110), 6, 450),
+  ] {
+    build(tab, :cycloidal, timing, spring, rpm)
+    expect slider_places(tab, widths) == before
+  }
+}
