@@ -2,19 +2,27 @@
 import fields
 import extra/data_table
 import ../design
+import ../drawing/flex_plots { shake_text }
 import ../drawing/motion_plots { acceleration_text, chart_rpm, speed_text }
 import ../rules/cams { Cam, Motion }
 import ../rules/contact { top_speed, usual_spring }
 import ../rules/laws { Law }
+import ../rules/levers { Jaw, usual_lever }
+import ../rules/machines { Machine }
 import ../trial
 
+// No smooth cam jumps at this speed, so the shakes give no guess away.
+const shake_rpm = 100
+
 // The table sorts by these, and would put a none last in both directions. So an impact's
-// acceleration is infinite, and a jump speed that's out of reach is above the top speed.
-pub data Row { law: Law, speed: Int, acceleration: F64, jump: Int }
+// acceleration is infinite, and a jump speed that's out of reach is above the top speed. With no
+// hold, every row's shake is none.
+pub data Row { law: Law, speed: Int, acceleration: F64, jump: Int, shake: Int? }
 pub Row is fields.Fields
 
 fn Row.new(cam: Cam) -> Row {
-  turn = cam.turn()
+  machine = Machine(cam, shake_rpm, usual_spring)
+  turn = machine.turn
   Row {
     law: cam.law,
     speed: cams.peak_velocity(turn),
@@ -23,6 +31,7 @@ fn Row.new(cam: Cam) -> Row {
       :impact => F64.infinity()
     },
     jump: contact.jump_speed(turn, usual_spring) else (top_speed + 1),
+    shake: Jaw(machine, usual_lever).shake(),
   }
 }
 
@@ -69,6 +78,7 @@ view Comparison() {
     // The order would give hidden speeds away. The table sets that sort aside until they return.
     data_table.column("jump", "Jumps at", sortable: trial.may_show_speeds),
     data_table.column("onset", "Load arrives", has_data: false),
+    data_table.column("shake", "Shake"),
   ]
   live table = data_table.table(@rows, row => row.law.name, @columns)
 
@@ -78,7 +88,8 @@ view Comparison() {
     </data_table.Table>
     <figcaption class="caption">
       "A {design.cam.timing.rise}° rise and a {design.cam.timing.fall}° return. The peaks are at "
-      "{chart_rpm} rpm, and the jumps are with the {usual_spring} N/mm spring."
+      "{chart_rpm} rpm, and the jumps are with the {usual_spring} N/mm spring. The shakes are for your "
+      "timing, with its {design.cam.timing.hold}° hold, at {shake_rpm} rpm, {usual_spring} N/mm and {usual_lever} Hz."
     </figcaption>
   </figure>
 }
@@ -97,6 +108,7 @@ view Cell(row: Row, field: Str) {
     } else {
       <a href="#guessing">"Guess first"</a>
     }
+    "shake" => "{shake_text(row.shake)}"
     else => "{onset(row.law)}"
   }
 }

@@ -1,4 +1,7 @@
 import test_tabs { BrowserTab, css, wait }
+import ../rules/laws { Law }
+import ../rules/machines { Machine }
+import ../rules/samples { cam_of }
 import ./reading { control, open_still }
 
 with test_tabs
@@ -38,7 +41,7 @@ test "sorting by the hardest acceleration puts the impact first" {
 fn amount(cell: Str) -> F64 {
   match cell {
     "impact" => 1e9
-    "any speed" => 0.0
+    "any speed" | "no hold" => 0.0
     else => cell.cut(' ').0.to_float() else panic("a cell that can be sorted has no rank")
   }
 }
@@ -119,6 +122,8 @@ test "no heading, and no choice on a phone, orders the rows by something that is
     "Peak speed, descending",
     "Peak acceleration, ascending",
     "Peak acceleration, descending",
+    "Shake, ascending",
+    "Shake, descending",
   ]
 }
 
@@ -133,4 +138,42 @@ test "a hidden jump speed doesn't settle another column's ties" {
   wait(300ms)
   expect column(tab, 2) == ["160 mm/s", "251 mm/s", "300 mm/s", "320 mm/s", "320 mm/s"]
   check_visible_order(tab, 2)
+}
+
+test "the shakes show before a guess, sort, and follow the reader's timing" {
+  tab = open_still()
+  expect column(tab, 6) == ["0.420 mm", "0.015 mm", "0.026 mm", "0.005 mm", "0.003 mm"]
+  expect column(tab, 4) == List<Text>.filled(5, "Guess first")
+  expect tab.has_text(css("#closing figcaption"), "60° hold, at 100 rpm, 4 N/mm and 65 Hz.")
+  tab.click(css("#closing th button", text: "Shake"))
+  expect column(tab, 1)
+    == ["Cycloidal", "3-4-5 polynomial", "Parabolic", "Harmonic", "Straight ramp"]
+
+  tab.reload()
+  tab.type(control("reshaping", "Rise"), "45")
+  wait(300ms)
+  expect column(tab, 6) == ["0.985 mm", "0.174 mm", "0.121 mm", "0.031 mm", "0.023 mm"]
+  tab.type(control("reshaping", "Hold"), "0")
+  wait(300ms)
+  expect column(tab, 6) == List<Text>.filled(5, "no hold")
+}
+
+test "no smooth cam jumps at the speed of the shakes, even with the shortest strokes" {
+  for law in Law.all {
+    expect Machine(cam_of(law, 30, 60, 30), shake_rpm, 4).lost.is_empty() == (law != :ramp)
+  }
+}
+
+test "every column is in the figure without scrolling, at any width" {
+  tab = open_still()
+  tab.click("Show it anyway")
+  tab.type(control("reshaping", "Rise"), "30")
+  wait(300ms)
+  for width in [340, 480, 600, 641, 700, 769, 801, 1280] {
+    tab.resize(width, 800)
+    panel = tab.bounding_box(css("#closing figure"))
+    for cell in tab.bounding_boxes(css("#closing td")) {
+      expect cell.x + cell.width <= panel.x + panel.width
+    }
+  }
 }
