@@ -54,15 +54,19 @@ pub view Closing() {
         "that it spends easing in has to be made up by harder braking later."
       </p>
       <p>
-        "Designers still choose it for fast machines, for a reason that this model leaves out. Real "
-        "levers flex, and a load that arrives in sudden steps sets them ringing. No curve wins on "
-        "every count. "
+        "Designers still choose it for fast machines, and the lever shows why. A load that arrives in "
+        "sudden steps sets a lever ringing, and one that arrives gradually leaves a stiff lever "
+        "nearly still. It's no promise. On a soft lever the cycloid can shake far more than the "
+        "harmonic, and any law can be lucky on one lever. No curve wins on every count. "
         <b>"So don't judge a cam by its outline. Ask for its acceleration chart."</b>
       </p>
       <p class="small-print">
         "The model: a rigid 2 kg follower with a pointed tip, on a cam that turns at a steady speed. "
         "Every spring is squeezed by 10 mm at rest. The force along the follower is stiffness × "
         "squeeze + mass × acceleration. There's no friction or gravity, and a landing doesn't bounce. "
+        "The jaw is too light to push back on the follower. Its lever rings at one frequency, with 5% "
+        "of critical damping on its flex, and is shown after long running. The shake is taken at "
+        "every half degree of the hold. "
         "It's for building a feel, and not for signing off a design."
       </p>
     </div>

@@ -177,3 +177,9 @@ test "every column is in the figure without scrolling, at any width" {
     }
   }
 }
+
+test "the closing words and the small print take in the lever" {
+  tab = open_still()
+  expect tab.has_text(css("#closing"), "On a soft lever the cycloid can shake far more")
+  expect tab.has_text(css(".small-print"), "5% of critical damping")
+}
