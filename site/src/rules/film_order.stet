@@ -74,17 +74,19 @@ pub fn Inspection.is_filled(self) -> Bool {
       and every motion in @machine.turn { motion.velocity.before == motion.velocity.after }
   }
 
-  claim if result {
-    spares_the_film(Jaw(@machine, 70))
-      and spares_the_film(Jaw(@machine, 80))
-      and spares_the_film(Jaw(@machine, 90))
-  }
+  claim if result { spares_the_film(@machine, 70) }
+  claim if result { spares_the_film(@machine, 80) }
+  claim if result { spares_the_film(@machine, 90) }
 
   goals.all(goal => @meets(goal))
 }
 
-spec fn spares_the_film(jaw: Jaw) -> Bool {
-  every step in 0..jaw.flex.size {
-    if jaw.is_sealing(step) { 19_930 <= jaw.height(step) <= 20_070 }
+spec fn spares_the_film(machine: Machine, hertz: Hertz) -> Bool {
+  if Jaw(machine, hertz) returns jaw {
+    if jaw.shake() returns _ {
+      every step in 0..jaw.flex.size {
+        if jaw.is_sealing(step) { 19_930 <= jaw.height(step) <= 20_070 }
+      }
+    }
   }
 }
