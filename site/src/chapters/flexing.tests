@@ -191,17 +191,21 @@ test "the close-up makes the opening shake plain on the narrowest phone" {
 }
 
 test "the jaw stays in view through both holds of a long bounce, at one scale" {
-  set_time_limit(120s)
+  set_time_limit(180s)
   tab = open_still()
   build(tab, :cycloidal, (30, 60, 120), 2, 800)
   var most = 0.0
   for turn in 0..2 {
     for degrees in 30..=90 {
       set(tab, "Cam angle", 360 * turn + degrees)
-      (window, jaw) = (box(tab, ".window"), box(tab, ".jaw"))
+
+      // These are measured in one call, since each takes a trip to the browser.
+      boxes = tab.bounding_boxes(css("#flexing :is(.window, .jaw, .mark)"))
+      [window, jaw, top_mark, seal_mark, _] = boxes else panic("a part of the close-up is missing")
       expect window.y <= jaw.y and jaw.y + jaw.height <= window.y + window.height
       expect marks(tab)[0] == "+100 mm"
-      most = max(most, drawn_offset(tab).abs())
+      offset = (middle(seal_mark) - middle(jaw)) / (middle(seal_mark) - middle(top_mark)) * 100.0
+      most = max(most, offset.abs())
     }
   }
 

@@ -177,7 +177,9 @@ test "every figure's label can be read, at any width and any zoom" {
   // Its top is nearest the picture's at 50 mm, and it's longest at the highest throw.
   (rpm, spring) = each((770, 24), (800, 2))
   set(tab, "Cam angle", highest_angle(build(tab, :cycloidal, 30, rpm, spring)))
-  figures = ["#fast", ".law-ramp", "#guessing", "#stiffening", "#challenge"]
+  tab.click("Use my machine from above")
+  tab.type(control("flexing", "Cam angle"), tab.value(control("challenge", "Cam angle")))
+  figures = ["#fast", ".law-ramp", "#guessing", "#stiffening", "#challenge", "#flexing"]
   expect tab.count(css(".gap-size")) == figures.size
   for width in [340, 390, 600, 801, 1280] {
     tab.resize(width, 800)
