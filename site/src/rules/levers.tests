@@ -140,3 +140,9 @@ test "so it does for the shortest hop, the highest throw and a landing as the tu
 test "a small shake is right even when it's what's left of a large flex" {
   check_jaw(Machine(cam_of(:polynomial, 30, 1, 30), 684, 18), 32)
 }
+
+test "ringing carries through the longest bounce that a search has found" {
+  machine = Machine(cam_of(:parabolic, 72, 199, 30), 794, 2)
+  expect machine.turns() == 4
+  check_jaw(machine, 30)
+}
