@@ -39,14 +39,14 @@ A turn is worked out at every half degree, with lifts and forces in whole microm
 - on a running machine, the force chart is given arrows exactly where the follower lands or is on the cam at a corner, and the flash is timed from the latest of them;
 - a flight can only end in such a landing, even as the picture starts over;
 - a cam with an impact is given no peak acceleration or peak load, and one that throws its follower is given no peak load;
-- the closing order is never filled by either.
+- neither order is ever filled by either.
 
 **The numbers belong together.** It's proved that:
 
 - a machine's motion is its own cam's, and its marks and flight are for its own speed and spring;
 - a round's answer is the jump speed of the cam that it began with, and the round counts as answered exactly when its machine is fast enough to lose contact, or has stopped speeding up;
 - a peak load or acceleration is one that some step has, and no step has more;
-- each goal of the order is met, and the order is filled, exactly when the machine does what's asked. A peak of exactly 280 N passes.
+- each goal of the first order is met, and that order is filled, exactly when the machine does what's asked. A peak of exactly 280 N passes.
 
 **The picture has room for the whole throw.** It's proved that:
 
@@ -54,6 +54,19 @@ A turn is worked out at every half degree, with lifts and forces in whole microm
 - for any throw of up to a meter, the tip and the spring's two ends are placed inside it, and the spring is under the frame and at least as long on the screen as a 50 mm throw leaves it.
 
 That the follower is then drawn at the height that its chart gives is only tested, by measuring the page. So is that no throw reaches 200 mm.
+
+**The lever never changes the follower.** It's proved that a jaw's machine is just the one that it was given, whatever the lever, and that the flex chart is given that machine's marks and arrows. That the two figures then draw the same follower is only tested.
+
+**The shake is one that the jaw really has, and the second order goes by it.** Given the jaw's height at each step, to the micrometer, it's proved that:
+
+- some step of the hold has the shake, and none has more, in any turn and counting both ends;
+- there's no shake exactly when the hold is 0°;
+- the order's three shakes are those of its own machine on levers of 70, 80 and 90 Hz;
+- each goal of the second order is met, and the order is filled, exactly when the machine does what's asked, on all three levers;
+- once it's filled, the jaw is within 0.070 mm of the seal line at every step of the hold, on each of them;
+- the close-up's scale reaches as far as the jaw does at every step of a hold.
+
+The flex, and so the jaw's height, is only tested. Generated machines are compared with a slow model that runs the jaw from a standstill, at 32 slices to a step. That the jaw is then drawn in view is tested by measuring the page.
 
 **The proofs stop here, and the rest is only tested:**
 
@@ -86,13 +99,16 @@ That a lift is from 0 to 20 mm, and that a slider's speed or spring is in range,
 - The spring's figure keeps its spring and speed while it's hidden. Its playback starts afresh.
 - Hidden jump speeds don't sort. A sort by them comes back when they do, unless the reader has chosen another meanwhile. A column that was added to it with Shift goes on sorting by itself.
 - A phase's name is left out of the bar above the charts if it has no room, or would be under a knob.
-- The closing order has a cam of its own.
+- The first order has a cam of its own.
 - A machine is shown once its bouncing has settled into a pattern. With the softest spring, above about 650 rpm, that can be several turns long. The picture then plays them all, and the charts lay one over another.
 - The picture draws the follower at its true height, to its cam's scale. For a throw past 50 mm it zooms out inside the same box, and keeps that scale through all the machine's turns. A stiff spring is drawn with fewer coils if they would touch at the top of the throw.
+- The journey has a landing at the first step after it, and its arrow is there. The lever gets the jolt at its true moment between the two steps.
+- The flex chart has the red marks too. Its curve has no break at an impact, since the flex only has a kink there.
+- The close-up is marked 0.5 mm either side of the seal line, so that small shakes can be compared. A greater shake zooms it out to 1, 2 or 5 mm, and so on, so a new lever can change the scale. Outside the hold the jaw may leave the picture, and the heading says how far it is from the line.
 - The "mm of air" label is never under 11 pixels, and takes a second line where one doesn't fit.
 
 ## The code
 
-In site/src, rules/ has the physics and the claims, and drawing/ turns those into curves. Neither has vars or views. parts/ has the figures and controls, chapters/ has the essay, and design.stet and trial.stet hold the state that chapters share.
+In site/src, rules/ has the physics and the claims, and drawing/ turns those into curves. Neither has vars or views. parts/ has the figures and controls, chapters/ has the essay, and design.stet and trial.stet hold the state that chapters share. "Levers flex" also reads the settings of "Your turn", in chapters/challenge.stet, to copy them.
 
 It uses Stet's look, icons and extra/data_table. Two parts were left. widgets/range_slider has two thumbs on a line, where the timing needs three that push each other, on a circle too. widgets/tabs switches among panels, where the five laws are one setting and are best seen side by side.

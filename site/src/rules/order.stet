@@ -1,4 +1,4 @@
-// The closing puzzle: a customer's order, and whether a machine fills it.
+// The first puzzle: a customer's order, and whether a machine fills it.
 import ./contact
 import ./machines { Machine }
 
