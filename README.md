@@ -89,6 +89,15 @@ That a lift is from 0 to 20 mm, and that a slider's speed or spring is in range,
 - The second order wants 450 rpm or more, the first order's other four goals, and a shake of 0.070 mm or less, as shown, on levers of 70, 80 and 90 Hz. The lever slider has no say, and "no hold" fails.
 - The table's shakes are for the reader's timing at 100 rpm, 4 N/mm and 65 Hz. They show before a guess too.
 
+## Copying the numbers
+
+- "Copy the numbers", in "Your turn", puts a table on the clipboard for the machine that's on the screen. It changes no setting, and doesn't start or stop the machine.
+- The table has tabs between its cells and a newline after each row. Its headings are `Angle (deg)`, `Height (mm)`, `Speed (mm/s)`, `Acceleration (m/s2)` and `Force (N)`. There's a row for each whole degree from 0, and a bounce of several turns counts on from 360, in the order that the picture plays them.
+- The height, speed and acceleration are the follower's own, in the air too, and up is positive. The force is the one on the cam, and is 0 in the air. Where a value steps at a row's angle, the row has the one just after. So a follower that's being let go already has its spring's acceleration, and a force of 0.
+- **An impact's acceleration and force cells say `impact`.** The ticket asks for numbers, but the brief never gives an impact a finite acceleration. These are the impacts that the force chart has arrows for, and one that falls between two rows is on the later row. A spreadsheet's `MAX` skips words, so a table that has this one gives no peak to size a part by.
+- The height has three decimals, the acceleration two, and the speed and force one. A number has a point and a plain hyphen, and no unit or thousands separator. One that rounds to zero has no minus.
+- A press is answered beside the button, and to a screen reader, by "Copied." or "This browser wouldn't copy it.". The message goes when the law, timing, spring or speed changes, and doesn't come back if the change is undone. It moves no control.
+
 ## Decisions where the brief is silent
 
 - The follower is a rigid 2 kg with a pointed tip, and every spring is squeezed by 10 mm at rest. There's no friction, gravity or rebound, and only the lever flexes.
