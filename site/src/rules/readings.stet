@@ -1,0 +1,50 @@
+// What the follower itself is doing at each whole degree of its journey. Distances are in
+// micrometers, time is in turns, and forces are in micronewtons.
+import ./cams { steps_a_degree }
+import ./contact
+import ./flights { Flight }
+import ./machines { Machine }
+
+// Where a value changes abruptly, a reading has the one just after.
+pub data Reading { height: Int, velocity: Int, load: Load }
+
+// An impact has neither an acceleration nor a force, since no number would be true.
+pub type Load = finite(acceleration: Int, force: Int) | impact
+
+pub fn each_degree(machine: Machine) -> List<Reading> {
+  List.filled_by(machine.journey.size / steps_a_degree, degree => at_degree(machine, degree))
+}
+
+// An impact at the half degree before this one has no reading of its own, so it's flagged here.
+fn at_degree(machine: Machine, degree: Int) -> Reading {
+  step = degree * steps_a_degree
+  reading = at_step(machine, step)
+  if machine.steps_since_blow(step, steps_a_degree) is none { return reading }
+  Reading { ..reading, load: :impact }
+}
+
+fn at_step(machine: Machine, step: Int) -> Reading {
+  if machine.journey[step] is :flying(flight) { return in_the_air(machine, step, flight) }
+
+  motion = machine.motion(step)
+  load: Load = match (motion.acceleration, contact.force(motion, machine.rpm, machine.spring)) {
+    (:finite(acceleration), :finite(force)) if force.after >= 0 =>
+      :finite(acceleration.after, force.after)
+    (:impact(:upward), _) => :impact
+
+    // The cam would have to pull from here on, so the follower is already on its spring alone.
+    else => return in_the_air(machine, step, Flight.thrown_by(motion))
+  }
+
+  Reading { height: motion.lift, velocity: motion.velocity.after, load }
+}
+
+fn in_the_air(machine: Machine, step: Int, flight: Flight) -> Reading {
+  Reading {
+    height: whole(machine.follower_height(step)),
+    velocity: whole(flight.velocity),
+    load: :finite(whole(flight.acceleration(machine.rpm, machine.spring)), 0),
+  }
+}
+
+fn whole(value: F64) -> Int { value.round().to_int() else panic("a flight gave no number") }
