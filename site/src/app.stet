@@ -6,6 +6,9 @@ import ./chapters/guessing { Guessing }
 import ./chapters/opening { Opening }
 import ./chapters/reshaping { Reshaping }
 import ./chapters/stiffening { Stiffening }
+import ./parts/copier { BrowserCopier, Copier }
+
+with Copier = BrowserCopier {}
 
 view Page() {
   <main>

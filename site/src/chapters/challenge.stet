@@ -2,6 +2,7 @@
 import ../drawing/contact_plots
 import ../parts/checklist { Check, Checklist }
 import ../parts/controls { LawPicker, SpeedSlider, SpringSlider, TimingSliders }
+import ../parts/copy_button { CopyButton }
 import ../parts/test_bench { TestBench }
 import ../rules/cams
 import ../rules/contact { Rpm, Stiffness, usual_spring }
@@ -44,6 +45,7 @@ pub view Challenge() {
           "Start over"
         </button>
       </div>
+      <CopyButton machine={@machine}/>
     </figure>
     <details class="prose">
       <summary>"A hint"</summary>
