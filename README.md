@@ -8,7 +8,7 @@ Read it from the top:
 2. Drag the rise's green knob, or use the sliders. The cam and its charts are redrawn together.
 3. Guess the speed at which contact fails, and run the machine up to find out.
 4. Fit a stiffer spring, and compare the speed that it buys with the load that it costs.
-5. Fill an order for 600 packs a minute, with every control at once.
+5. Fill an order for 600 packs a minute, with every control at once, and copy the machine's numbers for a spreadsheet.
 6. Add a springy lever and a sealing jaw, watch the jaw shake, and fill a second order for a delicate film.
 
 Each machine can be paused and turned by hand, waits while its angle slider has the focus, and starts paused if your device asks for less motion. Nothing is saved.
@@ -68,6 +68,15 @@ That the follower is then drawn at the height that its chart gives is only teste
 
 The flex, and so the jaw's height, is only tested. Generated machines are compared with a slow model that runs the jaw from a standstill, at 32 slices to a step. That the jaw is then drawn in view is tested by measuring the page.
 
+**The copied numbers hide no impact.** Given the journey, it's proved that:
+
+- there's one reading for each whole degree of each turn;
+- a reading is an impact exactly when the follower is struck at its angle or half a degree before, even as the journey starts over, and its row then ends in `impact` twice;
+- no force is negative, and any that's given in the air is 0;
+- where the follower is on the cam and needs no pull, a reading has the cam's own height and speed, and unless it's an impact, the cam's acceleration and force from just after the step.
+
+The height, speed and acceleration of a follower that's in the air or being let go are only tested, against closed formulas and the laws of motion. So are the units, the rounding, putting the rows together, and all that the button does.
+
 **The proofs stop here, and the rest is only tested:**
 
 - That the motion itself is right. The laws' formulas are compared with their numerical derivatives and the handbooks' peaks, and the jump speeds with a separate model. The peak speed has only examples.
@@ -118,6 +127,6 @@ That a lift is from 0 to 20 mm, and that a slider's speed or spring is in range,
 
 ## The code
 
-In site/src, rules/ has the physics and the claims, and drawing/ turns those into curves. Neither has vars or views. parts/ has the figures and controls, chapters/ has the essay, and design.stet and trial.stet hold the state that chapters share. "Levers flex" also reads the settings of "Your turn", in chapters/challenge.stet, to copy them.
+In site/src, rules/ has the physics and the claims, and drawing/ turns those into curves and the copied table. Neither has vars or views. parts/ has the figures and controls, chapters/ has the essay, and design.stet and trial.stet hold the state that chapters share. "Levers flex" also reads the settings of "Your turn", in chapters/challenge.stet, to copy them. The clipboard is behind a port, in parts/copier.stet, so that a test can have the browser refuse.
 
-It uses Stet's look, icons and extra/data_table. Two parts were left. widgets/range_slider has two thumbs on a line, where the timing needs three that push each other, on a circle too. widgets/tabs switches among panels, where the five laws are one setting and are best seen side by side.
+It uses Stet's look, icons and extra/data_table. Three parts were left. widgets/range_slider has two thumbs on a line, where the timing needs three that push each other, on a circle too. widgets/tabs switches among panels, where the five laws are one setting and are best seen side by side. widgets/toasts shows a notice in the window's corner for a time, where "Copied." belongs beside its button until the machine changes.
