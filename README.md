@@ -20,42 +20,46 @@ Each machine can be paused and turned by hand, waits while its angle slider has 
 
 ## The rules, and what's proved
 
-A turn is worked out at every half degree, with lifts and forces in whole micrometers and micronewtons. The proofs are about those 720 steps, and about calls that end without a panic. The very first pull can fall between two steps, so a jump speed is sometimes 1 rpm higher than the exact one.
+A turn is worked out in 720 steps of half a degree, with lifts and forces in whole micrometers and micronewtons. The proofs are about those steps, and about calls that end without a panic. They say nothing of what happens between two steps, which shows in two ways:
+
+- The very first pull can fall between two steps, so a jump speed is sometimes 1 rpm higher than the exact one. "Never jumps" is then ticked at 1 rpm too many.
+- A follower is only let go at a step, so a throw's height, and the shake that it causes, can be off by several percent.
 
 **Rise, hold, return and rest total exactly 360 whole degrees.** This is proved for every timing that the page can make, and so is that each phase starts where the last one ends.
 
 **Loss of contact is marked only where the cam would have to pull.** Given the motion at each step, it's proved that:
 
-- a step is in the list of marks exactly when the follower must slow down harder than the spring can slow it, or lose velocity at once;
-- the height and force charts are given just those marks, and the first says "stays on the cam" exactly when there are none;
+- a step is marked exactly when the follower must slow down harder than the spring can slow it, or lose velocity at once;
+- the height and force charts are given just those marks, and the height chart says "stays on the cam" exactly when there are none;
 - some step needs a pull at the jump speed and at every higher one up to 800 rpm, and none does at any lower one;
-- the follower leaves the cam only at such a step, counting the one from 359.5° to 0°, and if there's none it never leaves;
+- the follower leaves the cam only at a marked step, even at the end of a turn, and never leaves if there's no mark;
 - a lower speed or a stiffer spring never adds a mark.
 
 **An abrupt change in velocity is an impact, and never has a finite acceleration.** It's proved that:
 
 - a step is an impact, which holds no number, exactly when the velocities on its two sides differ, and the acceleration chart is given arrows at just those steps;
 - a straight ramp's impacts are exactly its corners, whatever the timing, and it loses contact at any speed, with any spring;
-- on a running machine, the force chart is given arrows exactly where the follower lands or is on the cam at a corner, and the flash is timed from the latest of them;
+- on a running machine, the force chart is given arrows exactly where the follower lands or is on the cam at a corner, and the picture's flash is timed from the latest of those impacts;
 - a flight can only end in such a landing, even as the picture starts over;
 - a cam with an impact is given no peak acceleration or peak load, and one that throws its follower is given no peak load;
-- neither order is ever filled by either.
+- a cam that has an impact, or throws its follower, never fills an order.
 
 **The numbers belong together.** It's proved that:
 
 - a machine's motion is its own cam's, and its marks and flight are for its own speed and spring;
-- a round's answer is the jump speed of the cam that it began with, and the round counts as answered exactly when its machine is fast enough to lose contact, or has stopped speeding up;
+- the answer to a guess is the jump speed of the cam that the guess was made for, with the 4 N/mm spring;
+- a guess counts as answered exactly when the machine is fast enough to lose contact, or has stopped speeding up;
 - a peak load or acceleration is one that some step has, and no step has more;
 - each goal of the first order is met, and that order is filled, exactly when the machine does what's asked. A peak of exactly 280 N passes.
 
 **The picture has room for the whole throw.** It's proved that:
 
-- it makes room for the highest step of any turn, and isn't zoomed out unless some step is above 50 mm;
+- it makes room for the follower's greatest height in any turn, and isn't zoomed out unless that's above 50 mm;
 - for any throw of up to a meter, the tip and the spring's two ends are placed inside it, and the spring is under the frame and at least as long on the screen as a 50 mm throw leaves it.
 
 That the follower is then drawn at the height that its chart gives is only tested, by measuring the page. So is that no throw reaches 200 mm.
 
-**The lever never changes the follower.** It's proved that a jaw's machine is just the one that it was given, whatever the lever, and that the flex chart is given that machine's marks and arrows. That the two figures then draw the same follower is only tested.
+**The lever never changes the follower.** It's proved that adding any lever leaves the machine as it was, and that the flex chart is given that machine's marks and arrows. That "Your turn" and "Levers flex" then draw the same follower is only tested.
 
 **The shake is one that the jaw really has, and the second order goes by it.** Given the jaw's height at each step, to the micrometer, it's proved that:
 
@@ -68,14 +72,16 @@ That the follower is then drawn at the height that its chart gives is only teste
 
 The flex, and so the jaw's height, is only tested. Generated machines are compared with a slow model that runs the jaw from a standstill, at 32 slices to a step. That the jaw is then drawn in view is tested by measuring the page.
 
-**The copied numbers hide no impact.** Given the journey, it's proved that:
+**The copied numbers flag every impact.** Given where the follower is at each step, it's proved that:
 
-- there's one reading for each whole degree of each turn;
-- a reading is an impact exactly when the follower is struck at its angle or half a degree before, even as the journey starts over, and its row then ends in `impact` twice;
+- a row is worked out for each whole degree of each turn;
+- a row is flagged exactly when the follower has an impact at its angle or half a degree before, even as the picture starts over, and its acceleration and force then say `impact`;
 - no force is negative, and any that's given in the air is 0;
-- where the follower is on the cam and needs no pull, a reading has the cam's own height and speed, and unless it's an impact, the cam's acceleration and force from just after the step.
+- where the follower is on the cam and needs no pull, a row has the cam's own height and speed. Unless it's flagged, it has the cam's acceleration and force too, from just after that angle.
 
-The height, speed and acceleration of a follower that's in the air or being let go are only tested, against closed formulas and the laws of motion. So are the units, the rounding, putting the rows together, and all that the button does.
+The height, speed and acceleration of a follower that's in the air or being let go are only tested, against closed formulas and the laws of motion. Putting the rows together, and all that the button does, are only tested too.
+
+Nothing says that the table holds the peak force. It has only whole degrees, so its greatest force can be a few percent under the page's peak. If it has an impact, there's no peak at all.
 
 **The proofs stop here, and the rest is only tested:**
 
@@ -84,7 +90,8 @@ The height, speed and acceleration of a follower that's in the air or being let 
 - The flight's path, and so the step at which it lands. Generated machines are compared with a closed formula.
 - That every flight does come down, and that the bouncing falls into a pattern.
 - Turning numbers into curves, including the break that a curve has at an impact.
-- All that the views do: which machine each figure gets, drawing its marks, arrows and words, the table's order, hiding the jump speeds until the round is answered, and the controls. Page tests read curves and figures back, and compare them with answers that were worked out separately.
+- Turning numbers into words, on the page and in the copied table. That includes the units, the rounding, the height in "jumps by", and the verdict on a guess.
+- All that the views do: which machine each figure gets, drawing its marks, arrows and words, the table's order, hiding the jump speeds until a guess is answered, and the controls. Page tests read curves and figures back, and compare them with answers that were worked out separately.
 
 That a lift is from 0 to 20 mm, and that a slider's speed or spring is in range, are checked at run time.
 
@@ -103,7 +110,7 @@ That a lift is from 0 to 20 mm, and that a slider's speed or spring is in range,
 - "Copy the numbers", in "Your turn", puts a table on the clipboard for the machine that's on the screen. It changes no setting, and doesn't start or stop the machine.
 - The table has tabs between its cells and a newline after each row. Its headings are `Angle (deg)`, `Height (mm)`, `Speed (mm/s)`, `Acceleration (m/s2)` and `Force (N)`. There's a row for each whole degree from 0, and a bounce of several turns counts on from 360, in the order that the picture plays them.
 - The height, speed and acceleration are the follower's own, in the air too, and up is positive. The force is the one on the cam, and is 0 in the air. Where a value steps at a row's angle, the row has the one just after. So a follower that's being let go already has its spring's acceleration, and a force of 0.
-- **An impact's acceleration and force cells say `impact`.** The ticket asks for numbers, but the brief never gives an impact a finite acceleration. These are the impacts that the force chart has arrows for, and one that falls between two rows is on the later row. A spreadsheet's `MAX` skips words, so a table that has this one gives no peak to size a part by.
+- **An impact's acceleration and force cells say `impact`.** The ticket asks for numbers, but the brief never gives an impact a finite acceleration. These are the impacts that the force chart has arrows for, and one that falls between two rows is on the later row. A spreadsheet's `MAX` skips words and still gives a number, so don't size a part from a table that says `impact` anywhere.
 - The height has three decimals, the acceleration two, and the speed and force one. A number has a point and a plain hyphen, and no unit or thousands separator. One that rounds to zero has no minus.
 - A press is answered beside the button, and to a screen reader, by "Copied." or "This browser wouldn't copy it.". The message goes when the law, timing, spring or speed changes, and doesn't come back if the change is undone. It moves no control.
 
