@@ -313,3 +313,17 @@ test "the figure fits, and its sliders stay put, for the longest and the shortes
     expect slider_places(tab, widths) == before
   }
 }
+
+test "a throw that turns on the moment of a landing has the small print's height and shake" {
+  tab = open_still()
+  (rpm, height, turns, shake) = each((749, "70.8", 2, 74.9), (739, "109.7", 4, 117.8))
+  for chapter in ["flexing", "challenge"] {
+    build(tab, :harmonic, (31, 293, 31), 2, rpm, chapter)
+    expect tab.texts(css("#{chapter} .chart-height .summary")) == ["jumps by {height} mm"]
+    expect tab.texts(css("#{chapter} .key-flight")) == ["The follower's flight, over {turns} turns"]
+  }
+
+  expect (summary(tab).split(' ').list()[1].to_float() else 0.0).is_near(shake, 0.1)
+  tab.click("Copy the numbers")
+  expect tab.copied()?.lines().size == 1 + 360 * turns
+}

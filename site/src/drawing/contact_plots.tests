@@ -1,4 +1,5 @@
 import ../rules/contact { Rpm, Stiffness }
+import ../rules/laws { Law }
 import ../rules/samples { AnyCam, WildMachine, cam_of }
 
 fn drawn(plot: Plot, pen: Pen) -> List<Point> {
@@ -43,6 +44,20 @@ test "a jump that's too small to see is still called a jump" {
   expect force(Machine(cam, 375, 5)).summary == "peak: 200 N"
   expect height(Machine(cam, 376, 5)).summary == "jumps by under 0.1 mm"
   expect force(Machine(cam, 376, 5)).summary == "peak: impact"
+}
+
+fn throw_of(law: Law, rise: Int, hold: Int, fall: Int, rpm: Rpm) -> (Text, Int) {
+  machine = Machine(cam_of(law, rise, hold, fall), rpm, 2)
+  (height(machine).summary, machine.turns())
+}
+
+// Each of these lands where the cam is slowing down, and is thrown again at once.
+test throw_of {
+  :harmonic, 31, 293, 31, 749  => ("jumps by 70.8 mm", 2)
+  :harmonic, 31, 293, 31, 739  => ("jumps by 109.7 mm", 4)
+  :harmonic, 31, 287, 37, 592  => ("jumps by 69.2 mm", 1)
+  :cycloidal, 30, 299, 31, 455 => ("jumps by 68.7 mm", 1)
+  :cycloidal, 30, 60, 120, 800 => ("jumps by 193.4 mm", 2)
 }
 
 // It's thrown at 15.5°, touches the cam at 94.5° in the next turn, and falls on to 278°.
