@@ -2,6 +2,7 @@ import ./cams { Cam }
 import ./contact { Stiffness }
 import ./laws { Law }
 import ./samples { AnyCam, Running, WildMachine, cam_of }
+import ./small_print { modeled_jaw, modeled_lift, modeled_shake, slices }
 
 fn shake_of(law: Law, rpm: Running, spring: Stiffness, hertz: Hertz) -> Int? {
   Jaw(Machine(cam_of(law, 90, 60, 120), rpm, spring), hertz).shake()
@@ -32,19 +33,10 @@ test "a hold of 0° has no shake, and a hold of 1° has" {
   expect Jaw(Machine(cam_of(:harmonic, 90, 1, 120), 300, 4), 65).shake() is not none
 }
 
-// The rest of this file is a slow model. It knows only where the follower is at each moment, and
-// runs the jaw from a standstill in small slices of time, until the start has been forgotten.
-const slices = 32
-
-fn modeled_lift(cam: Cam, slice: Int) -> F64 {
-  (at, degree, shares) = (slice % (720 * slices), 2 * slices, cam.timing)
-  (done, total) = if at < shares.end(:hold) * degree {
-    (min(at, shares.rise * degree), shares.rise * degree)
-  } else {
-    (max(shares.end(:fall) * degree - at, 0), shares.fall * degree)
-  }
-
-  F64(cam.law.shape(done, total, 2 * done < total).height) / 50.0
+// The rest of this file gives the page's own follower to the slow model's jaw, so that the two jaws
+// can be compared closely at every step.
+fn lift_at(cam: Cam, slice: Int) -> F64 {
+  modeled_lift(cam, F64(slice % (720 * slices)) / F64(2 * slices))
 }
 
 // The follower's height at each slice of a journey. A thrown one swings on its spring, unless the
@@ -52,10 +44,10 @@ fn modeled_lift(cam: Cam, slice: Int) -> F64 {
 fn modeled_follower(machine: Machine) -> List<F64> {
   size = machine.journey.size
   frequency = (500.0 * F64(machine.spring)).sqrt()
-  var heights = List.filled_by(size * slices, slice => modeled_lift(machine.cam, slice))
+  var heights = List.filled_by(size * slices, slice => lift_at(machine.cam, slice))
   for thrown_at, follower in machine.journey {
     if follower is :flying(_) { continue }
-    squeeze = modeled_lift(machine.cam, thrown_at * slices) + 10_000.0
+    squeeze = lift_at(machine.cam, thrown_at * slices) + 10_000.0
     reach = F64(machine.motion(thrown_at).velocity.before * machine.rpm) / 60.0 / frequency
     var step = thrown_at
     while machine.journey[(step + 1) % size] is not :riding {
@@ -73,41 +65,14 @@ fn modeled_follower(machine: Machine) -> List<F64> {
   heights
 }
 
-// The jaw's height at each step. Its acceleration is the pull of the lever and its damping, with
-// every rate of change taken from the slices on either side.
-fn modeled_jaw(machine: Machine, hertz: Int) -> List<F64> {
-  follower = modeled_follower(machine)
-  seconds = 1.0 / F64(12 * machine.rpm * slices)
-  swept = tau * F64(hertz) * seconds
-  laps = (12.0 / (0.05 * swept * F64(follower.size))).ceil().to_int_clamped() + 1
-  var heights = List.filled(machine.journey.size, 0.0), before = 0.0, now = 0.0
-  for _ in 0..laps {
-    for slice, height in follower {
-      if slice % slices == 0 { heights[slice / slices] = now }
-      earlier = follower[(slice + follower.size - 1) % follower.size]
-      later = follower[(slice + 1) % follower.size]
-      pull = swept * swept * (height - now) + 0.05 * swept * (later - earlier + before)
-      (before, now) = (now, (2.0 * now - before + pull) / (1.0 + 0.05 * swept))
-    }
-  }
-
-  heights
-}
-
 // The two agree within 2 µm, or 0.5% of the greatest flex.
 fn check_jaw(machine: Machine, hertz: Hertz) {
-  (jaw, modeled) = (Jaw(machine, hertz), modeled_jaw(machine, hertz))
+  (jaw, modeled) = (Jaw(machine, hertz), modeled_jaw(modeled_follower(machine), machine.rpm, hertz))
   slack = max((jaw.flex.map(flex => flex.abs()).max() else 0.0) / 200.0, 2.0)
-  timing = machine.cam.timing
-  var most = 0.0
-  for step, height in modeled {
-    expect F64(jaw.height(step)).is_near(height, slack)
-    if F64(timing.rise) <= F64(step % 720) / 2.0 <= F64(timing.rise + timing.hold) {
-      most = max(most, (height - 20_000.0).abs())
-    }
-  }
+  for step, height in modeled { expect F64(jaw.height(step)).is_near(height, slack) }
 
-  if timing.hold > 0 {
+  if machine.cam.timing.hold > 0 {
+    most = modeled_shake(machine.cam, modeled)
     expect F64(jaw.shake() else -99).is_near(most, max(most / 100.0, 2.0))
   }
 }

@@ -39,6 +39,18 @@ pub data WildMachine { shape: AnyCam, rpm: Racing }
 
 pub fn WildMachine.machine(self) -> Machine { Machine(@shape.cam(), @rpm, 2) }
 
+type Steep = Int where 30 <= it <= 50
+type Brief = Int where 0 <= it <= 20
+type Brisk = Int where 400 <= it <= 800
+
+// A test's parameter for a steep return that's soon followed by a steep rise. Its follower often
+// comes down where the cam is slowing, and the next throw turns on just when that happens.
+pub data Rebounder { law: Law, rise: Steep, fall: Steep, rest: Brief, rpm: Brisk }
+
+pub fn Rebounder.machine(self) -> Machine {
+  Machine(cam_of(@law, @rise, full_turn - @rise - @fall - @rest, @fall), @rpm, 2)
+}
+
 test "a long hold doesn't squeeze the return that was asked for" {
   cam = cam_of(:ramp, 37, 282, 41)
   expect (cam.timing.rise, cam.timing.hold, cam.timing.fall, cam.timing.rest) == (37, 282, 41, 0)
