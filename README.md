@@ -20,10 +20,11 @@ Each machine can be paused and turned by hand, waits while its angle slider has 
 
 ## The rules, and what's proved
 
-A turn is worked out in 720 steps of half a degree, with lifts and forces in whole micrometers and micronewtons. The proofs are about those steps, and about calls that end without a panic. They say nothing of what happens between two steps, which shows in two ways:
+A turn is worked out in 720 steps of half a degree, with lifts and forces in whole micrometers and micronewtons. The proofs are about those steps, and about calls that end without a panic. They say nothing of what happens between two steps. The very first pull can fall between two, so a jump speed is sometimes 1 rpm higher than the exact one. "Never jumps" is then ticked at 1 rpm too many.
 
-- The very first pull can fall between two steps, so a jump speed is sometimes 1 rpm higher than the exact one. "Never jumps" is then ticked at 1 rpm too many.
-- A follower is only let go at a step, so a throw's height, and the shake that it causes, can be off by several percent.
+A flight starts and lands at its true moments between the steps. A throw's height is within 2% of the small print's model, or 0.2 mm if that's more, and its shake within 2% or 0.01 mm. That's only tested, and it has one limit:
+
+- **A few bounces are so touchy that no figure is the right one.** The cycloid at 36/278/46 (rise/hold/return), 2 N/mm and 706 rpm gives anything from 85 to 120 mm, by how finely it's worked out. The page shows one settled pattern, the same on every visit, and gives no warning. In a search, a landing that was moved by a thousandth of a step changed the height by over 2% for none of 150,000 machines of any kind, and for 30 of 150,000 fast ones with steep strokes and 2 N/mm. The widest spread was from 81 to 130 mm.
 
 **Rise, hold, return and rest total exactly 360 whole degrees.** This is proved for every timing that the page can make, and so is that each phase starts where the last one ends.
 
@@ -32,7 +33,7 @@ A turn is worked out in 720 steps of half a degree, with lifts and forces in who
 - a step is marked exactly when the follower must slow down harder than the spring can slow it, or lose velocity at once;
 - the height and force charts are given just those marks, and the height chart says "stays on the cam" exactly when there are none;
 - some step needs a pull at the jump speed and at every higher one up to 800 rpm, and none does at any lower one;
-- the follower leaves the cam only at a marked step, even at the end of a turn, and never leaves if there's no mark;
+- the follower leaves the cam only at a marked step, even at the end of a turn, and never leaves if there's no mark. Its flight dates from where that pull began, up to a step before;
 - a lower speed or a stiffer spring never adds a mark.
 
 **An abrupt change in velocity is an impact, and never has a finite acceleration.** It's proved that:
@@ -87,7 +88,7 @@ Nothing says that the table holds the peak force. It has only whole degrees, so 
 
 - That the motion itself is right. The laws' formulas are compared with their numerical derivatives and the handbooks' peaks, and the jump speeds with a separate model. The peak speed has only examples.
 - That the four smooth laws have no corners, and that no law hides a jump in velocity between two steps. Every law is tried at every length of rise and return.
-- The flight's path, and so the step at which it lands. Generated machines are compared with a closed formula.
+- The flight's path, and so the moment at which it lands. Generated machines are compared with a closed formula, and their heights and shakes with a slow model that works out the whole bounce from the small print.
 - That every flight does come down, and that the bouncing falls into a pattern.
 - Turning numbers into curves, including the break that a curve has at an impact.
 - Turning numbers into words, on the page and in the copied table. That includes the units, the rounding, the height in "jumps by", and the verdict on a guess.
@@ -125,9 +126,10 @@ That a lift is from 0 to 20 mm, and that a slider's speed or spring is in range,
 - Hidden jump speeds don't sort. A sort by them comes back when they do, unless the reader has chosen another meanwhile. A column that was added to it with Shift goes on sorting by itself.
 - A phase's name is left out of the bar above the charts if it has no room, or would be under a knob.
 - The first order has a cam of its own.
-- A machine is shown once its bouncing has settled into a pattern. With the softest spring, above about 650 rpm, that can be several turns long. The picture then plays them all, and the charts lay one over another.
+- A machine is shown once its bouncing has settled into a pattern. With the softest spring, above about 650 rpm, that can be several turns long, and in rare cases about 20. The picture then plays them all, and the charts lay one over another.
 - The picture draws the follower at its true height, to its cam's scale. For a throw past 50 mm it zooms out inside the same box, and keeps that scale through all the machine's turns. A stiff spring is drawn with fewer coils if they would touch at the top of the throw.
-- The journey has a landing at the first step after it, and its arrow is there. The lever gets the jolt at its true moment between the two steps.
+- The journey has a landing at the first step after it, and its arrow is there. The lever gets the jolt at its true moment between the two steps, and if the next step is marked, the follower is thrown again from that moment. A flight that's clear of the cam at two steps in a row doesn't land between them.
+- A pattern's end is within a micrometer of its start. A bounce that hadn't repeated in over a hundred turns would be allowed a wider seam, but the search found none.
 - The flex chart has the red marks too. Its curve has no break at an impact, since the flex only has a kink there.
 - The close-up is marked 0.5 mm either side of the seal line, so that small shakes can be compared. A greater shake zooms it out to 1, 2 or 5 mm, and so on, so a new lever can change the scale. Outside the hold the jaw may leave the picture, and the heading says how far it is from the line.
 - The "mm of air" label is never under 11 pixels, and takes a second line where one doesn't fit.

@@ -28,6 +28,16 @@ test "a stiff spring isn't enough, but longer strokes fill the order" {
     == ["90°", "60°", "120°", "90°", "4 N/mm", "600 rpm"]
 }
 
+test "the figure opens on a jump of 11.3 mm, and its first mark comes at 317 rpm" {
+  tab = open_still()
+  summary = css("#challenge .chart-height .summary")
+  expect tab.texts(summary) == ["jumps by 11.3 mm"]
+  tab.type(control("challenge", "Machine speed"), "316")
+  expect tab.texts(summary) == ["stays on the cam"] and tab.count(css("#challenge .lost")) == 0
+  tab.type(control("challenge", "Machine speed"), "317")
+  expect tab.count(css("#challenge .lost")) == 3
+}
+
 // With a 117° harmonic rise and 9 N/mm, the peak is 279.4 N at 604 rpm and 280.008 N at 605.
 test "the checklist and the chart agree at the edge of the load limit" {
   tab = open_still()
@@ -43,9 +53,9 @@ test "the checklist and the chart agree at the edge of the load limit" {
   expect tab.texts(css("#challenge .unmet")) == ["Peak of 280 N or less"]
 }
 
-// A 30° cycloid at 800 rpm lets go at 15.5°, at 6.38 m/s with 20.7 mm of squeeze. On a 2 N/mm
-// spring the follower is back down to 20 mm in 91.4 ms, which is 438.8° later. By then the return
-// is dropping away faster than it can follow, so it falls for another 183.3°.
+// A 30° cycloid at 800 rpm lets go at 15.03°, at 6.40 m/s with 20.0 mm of squeeze. On a 2 N/mm
+// spring the follower is back down to 20 mm in 91.5 ms, which is 439.4° later. By then the return
+// is dropping away faster than it can follow, so it falls for another 183.4°.
 test "a landing in the next turn has its arrow, and the picture goes on to its flash" {
   tab = open_still()
   tab.type(control("challenge", "Rise"), "30")
@@ -56,13 +66,13 @@ test "a landing in the next turn has its arrow, and the picture goes on to its f
     expect tab.count(css("#challenge .impact-upward[aria-label='Impact at {degrees}°']")) == 1
   }
 
-  expect tab.texts(css("#challenge .summary")) == ["jumps by 192.9 mm", "peak: impact"]
+  expect tab.texts(css("#challenge .summary")) == ["jumps by 193.4 mm", "peak: impact"]
   expect tab.texts(css(".alarming")) == ["peak: impact"]
   expect tab.texts(css("#challenge .key-flight")) == ["The follower's flight, over 2 turns"]
 
   angle = control("challenge", "Cam angle")
   tab.type(angle, "360")
-  expect tab.texts(css("#challenge .gap-size")) == ["131.2 mm of air"]
+  expect tab.texts(css("#challenge .gap-size")) == ["131.6 mm of air"]
   expect tab.has_text(css("#challenge .bench-machine"), "Turn 2 of 2.")
   for (degrees, flashes) in [("95", 0), ("455", 1)] {
     tab.type(angle, degrees)

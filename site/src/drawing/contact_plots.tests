@@ -34,7 +34,7 @@ test "so does one of several turns" (wild: WildMachine) { check_forces(wild.mach
 
 test "a follower that's thrown is seen to land" (wild: WildMachine) {
   machine = wild.machine()
-  expect machine.journey.any(follower => follower is :landing) == not machine.lost.is_empty()
+  expect machine.journey.any(follower => follower is :landing(_)) == not machine.lost.is_empty()
   expect force(machine).impacts.is_empty() == machine.lost.is_empty()
 }
 
@@ -60,10 +60,10 @@ test throw_of {
   :cycloidal, 30, 60, 120, 800 => ("jumps by 193.4 mm", 2)
 }
 
-// It's thrown at 15.5°, touches the cam at 94.5° in the next turn, and falls on to 278°.
+// It's thrown at 15.03°, touches the cam at 94.5° in the next turn, and falls on to 278°.
 test "a flight of two turns is drawn with one over the other" {
   wild = Machine(cam_of(:cycloidal, 30, 60, 120), 800, 2)
-  expect height(wild).summary == "jumps by 192.9 mm"
+  expect height(wild).summary == "jumps by 193.4 mm"
   ends = flight_trace(wild).strokes.map(stroke => (stroke[0].x, stroke[stroke.size - 1].x))
   expect ends == [(16.0, 359.5), (0.0, 278.0)]
 
@@ -71,9 +71,15 @@ test "a flight of two turns is drawn with one over the other" {
   expect drawn(force(wild), :main)[0] == Point { x: 0.0, y: 20.0 }
 }
 
-test "a bounce that takes 18 turns to settle is shown once it has" {
+// A separate program took some 300 turns to settle the first, and thousands for the second.
+test "a bounce that's slow to settle is shown once it has" {
   slow = Machine(cam_of(:parabolic, 104, 28, 115), 797, 2)
-  expect height(slow).summary.starts_with("jumps by") and force(slow).impacts.size == 1
+  expect height(slow).summary == "jumps by 47.7 mm" and force(slow).impacts.size == 1
+  expect throw_of(:parabolic, 49, 62, 136, 689) == ("jumps by 94.0 mm", 1)
+}
+
+test "a touchy bounce still has a pattern, with one of the heights that it can reach" {
+  expect Machine(cam_of(:cycloidal, 36, 278, 46), 706, 2).widest_gap().is_near(102_500.0, 18_000.0)
 }
 
 test "a stiff spring leaves room for an impact's arrow below zero" {

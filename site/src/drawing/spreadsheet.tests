@@ -27,14 +27,14 @@ test "a flight has the follower's own numbers, and an impact has a word for its 
   ]
 }
 
-// A 30° cycloid at 800 rpm lets go at 15.5°. The flight's rows are from its closed formula.
+// A 30° cycloid at 800 rpm lets go at 15.03°. The flight's rows are from its closed formula.
 test "a bounce of two turns counts on from 360" {
   expect rows_at(Machine(cam_of(:cycloidal, 30, 60, 120), 800, 2), [16, 359, 360, 454, 638, 719])
     == [
-      "16, 11.331, 6380.3, -21.33, 0.0",
-      "359, 132.188, -4576.6, -142.19, 0.0",
-      "360, 131.231, -4606.2, -141.23, 0.0",
-      "454, 20.456, -6343.1, -30.46, 0.0",
+      "16, 11.333, 6395.8, -21.33, 0.0",
+      "359, 132.564, -4586.5, -142.56, 0.0",
+      "360, 131.605, -4616.1, -141.61, 0.0",
+      "454, 20.578, -6358.1, -30.58, 0.0",
       "638, 0.000, 0.0, impact, impact",
       "719, 0.000, 0.0, 0.00, 20.0",
     ]

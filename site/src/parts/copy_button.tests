@@ -73,7 +73,7 @@ test "a bounce of two turns is copied whole, with a row flagged for each arrow o
   expect table.lines().size == 721 and tab.count(css("#challenge .impact")) == 2
   expect table.lines().filter(row => row.ends_with("\timpact\timpact")).map(row => row.cut('\t').0)
     == ["455", "638"]
-  expect copied_rows(tab, [360]) == ["360, 131.231, -4606.2, -141.23, 0.0"]
+  expect copied_rows(tab, [360]) == ["360, 131.605, -4616.1, -141.61, 0.0"]
 }
 
 test "a new machine isn't copied until the next press, which changes no setting" {

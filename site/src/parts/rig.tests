@@ -116,7 +116,7 @@ test "the highest throw fits the same box, and starting over brings the cam's si
 
   _ = build(tab, :cycloidal, 30, 800, 2)
   set(tab, "Cam angle", 360)
-  expect tip_height(tab).is_near(131.2, 0.1) and cam_scale(tab) < usual_scale * 0.6
+  expect tip_height(tab).is_near(131.6, 0.1) and cam_scale(tab) < usual_scale * 0.6
   tab.click(button("challenge", "Start over"))
   expect cam_scale(tab).is_near(usual_scale, 0.001)
 }
@@ -163,7 +163,7 @@ test "the label of a high throw can be read on the narrowest phone" {
   tab.resize(340, 800)
   _ = build(tab, :cycloidal, 30, 800, 2)
   set(tab, "Cam angle", 360)
-  expect tab.texts(css("#challenge .gap-size")) == ["131.2 mm of air"]
+  expect tab.texts(css("#challenge .gap-size")) == ["131.6 mm of air"]
   expect has_readable_label(tab, "#challenge")
 }
 

@@ -31,6 +31,8 @@ pub type Motion {
   pub readonly lift: Lift,
   pub readonly velocity: Sides,
   pub readonly acceleration: Acceleration,
+  // The outline from the step before up to this one.
+  pub readonly approach: Arc,
 }
   claim (@acceleration == :impact(:upward)) == (@velocity.after > @velocity.before)
   claim (@acceleration == :impact(:downward)) == (@velocity.after < @velocity.before)
@@ -50,7 +52,8 @@ pub fn Cam.motion(self, step: Step) -> Motion {
   }
 
   // What comes just before the start of a turn is the end of the last one.
-  before = @side(if step == 0 { steps_a_turn } else { step }, is_after: false)
+  end = if step == 0 { steps_a_turn } else { step }
+  before = @side(end, is_after: false)
   after = @side(step, is_after: true)
   acceleration: Acceleration = if after.velocity == before.velocity {
     :finite(Sides { before: before.acceleration, after: after.acceleration })
@@ -59,7 +62,7 @@ pub fn Cam.motion(self, step: Step) -> Motion {
   }
 
   velocity = Sides { before: before.velocity, after: after.velocity }
-  Motion { lift: after.lift, velocity, acceleration }
+  Motion { lift: after.lift, velocity, acceleration, approach: @arc_before(end) }
 }
 
 spec fn is_joint(shares: Timing, step: Int) -> Bool {
@@ -106,6 +109,39 @@ fn rising(law: Law, degrees: Int, done: Int, is_after: Bool) -> Side {
     lift: (full_lift * shape.height + million / 2) / million,
     velocity: full_lift * shape.slope * full_turn / million / degrees,
     acceleration: full_lift * shape.bend / million * full_turn * full_turn / (degrees * degrees),
+  }
+}
+
+// The outline between two steps, with nothing rounded. A stroke's arc runs between two of its
+// rise's steps, and backward for a return.
+pub type Arc = level(lift: Int) | stroke(law: Law, degrees: Int, from: Int, to: Int)
+
+pub data Spot { height: F64, velocity: F64, acceleration: F64 }
+
+fn Cam.arc_before(self, step: Int) -> Arc {
+  left = @timing.end(:fall) * steps_a_degree - step
+  match phase_after(@timing, step - 1) {
+    :rise => :stroke(@law, @timing.rise, step - 1, step)
+    :hold => :level(full_lift)
+    :fall => :stroke(@law, @timing.fall, left + 1, left)
+    :rest => :level(0)
+  }
+}
+
+// `share` is how far along the arc the spot is, from 0 to 1.
+pub fn Arc.at(self, share: F64) -> Spot {
+  match self {
+    :level(lift) => Spot { height: F64(lift), velocity: 0.0, acceleration: 0.0 }
+    :stroke(law, degrees, from, to) => {
+      total = degrees * steps_a_degree
+      curve = law.curve((F64(from) + F64(to - from) * share) / F64(total), from + to < total)
+      pace = F64((to - from) * full_turn) / F64(degrees)
+      Spot {
+        height: F64(full_lift) * curve.height,
+        velocity: F64(full_lift) * curve.slope * pace,
+        acceleration: F64(full_lift) * curve.bend * pace * pace,
+      }
+    }
   }
 }
 

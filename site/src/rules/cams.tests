@@ -56,6 +56,20 @@ test "from each step to the next, the lift changes by what the velocity says" (d
   }
 }
 
+test "each step's arc runs from the step before to it" (drawn: AnyCam) {
+  turn = drawn.cam().turn()
+  for step, motion in turn {
+    next = turn[(step + 1) % steps_a_turn]
+    (from, to) = (next.approach.at(0.0), next.approach.at(1.0))
+    expect from.height.is_near(F64(motion.lift), 0.52) and to.height.is_near(F64(next.lift), 0.52)
+    expect from.velocity.is_near(F64(motion.velocity.after), 1.2)
+    expect to.velocity.is_near(F64(next.velocity.before), 1.2)
+    if next.acceleration is :finite(sides) {
+      expect to.acceleration.is_near(F64(sides.before), 150.0)
+    }
+  }
+}
+
 // Steps are only compared with themselves to find an impact, so this looks for a jump in velocity
 // that falls between two. A stroke's motion depends on just its law and length, and all are tried.
 test "the acceleration accounts for every change of velocity that isn't an impact" {

@@ -7,35 +7,64 @@ test "a pull in the turn's last step throws the follower into the next turn" {
   turn = List.filled_by(720, step => ramp[(step + 181) % 720])
   path = journey(turn, 300, 4)
   expect path.size == 720
-  expect path[719] is :riding and path[0] is :flying(_) and path[46] is :landing
+  expect path[719] is :riding and path[0] is :flying(_) and path[46] is :landing(_)
 }
 
 // The height in micrometers some steps after a throw, worked out in one go and in seconds.
-fn modeled_height(thrown: Motion, steps: Int, rpm: Int, spring: Int) -> F64 {
-  seconds = F64(steps) / (12.0 * F64(rpm))
+fn modeled_height(thrown: Flight, steps: F64, rpm: Int, spring: Int) -> F64 {
+  seconds = steps / (12.0 * F64(rpm))
   frequency = (500.0 * F64(spring)).sqrt()
-  squeeze = F64(thrown.lift) + 10_000.0
-  reach = F64(thrown.velocity.before) * F64(rpm) / 60.0 / frequency
+  squeeze = thrown.height + 10_000.0
+  reach = thrown.velocity * F64(rpm) / 60.0 / frequency
   squeeze.hypot(reach) * (frequency * seconds - reach.atan2(squeeze)).cos() - 10_000.0
 }
 
 fn check_flights(turn: [Motion], rpm: Rpm, spring: Stiffness) {
   path = journey(turn, rpm, spring)
+  for touched, follower in path {
+    if follower is :flying(_) { continue }
+    thrown = follower.flight(turn[touched % 720], rpm, spring) else continue
 
-  // A second lap takes in a flight that runs on past the journey's end.
-  var touched = path.find_where(follower => follower is not :flying(_)) else panic("it never lands")
-  for step in (touched + 1)..(2 * path.size) {
-    height = modeled_height(turn[touched % 720], step - touched, rpm, spring)
-    depth = F64(turn[step % 720].lift) - height
+    // Traced back to its last landing, a flight touches the cam.
+    landed = if follower is :landing(share) { share } else { 0.0 }
+    gaps = List.filled_by(201, i => {
+      share = landed + (1.0 - landed) * F64(i) / 200.0
+      modeled_height(thrown, share - 1.0, rpm, spring)
+        - turn[touched % 720].approach.at(share).height
+    })
+
+    expect gaps.any(gap => gap.is_near(0.0, 0.001))
+    check_flight(turn, path, touched, thrown, rpm, spring)
+  }
+}
+
+fn check_flight(
+  turn: [Motion],
+  path: [Follower],
+  touched: Int,
+  thrown: Flight,
+  rpm: Rpm,
+  spring: Stiffness,
+) {
+  for step in (touched + 1)..=(touched + path.size) {
+    // A pattern may close with a seam of a micrometer.
+    slack = if step < path.size { 0.001 } else { 1.0 }
+    (steps, motion) = (F64(step - touched), turn[step % 720])
     match path[step % path.size] {
-      :flying(flight) => expect flight.height.is_near(height, 0.001) and depth < 1.001
-      :landing => {
-        expect depth > 0.999
-        touched = step
+      :flying(flight) => {
+        expect flight.height.is_near(modeled_height(thrown, steps, rpm, spring), slack)
+        expect flight.height > F64(motion.lift) - 0.52
       }
-      :riding => touched = step
+      :landing(share) => {
+        height = modeled_height(thrown, steps - 1.0 + share, rpm, spring)
+        expect height.is_near(motion.approach.at(share).height, slack)
+        return
+      }
+      :riding => break
     }
   }
+
+  panic("it never lands")
 }
 
 test "a flight swings on its spring, and lands as soon as it meets the cam" (

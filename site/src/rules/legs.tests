@@ -16,19 +16,27 @@ test "a bottom corner is a jolt, and a top one only lets go" {
   expect crossing(machine, 180).first.jolt == 0.0
 }
 
+// The velocity that's gained after the jolt.
+fn gain(leg: Leg) -> F64 { (leg.acceleration + leg.jerk * leg.time / 2.0) * leg.time }
+
+// How far a leg goes, if it has this velocity just after the jolt.
+fn distance(leg: Leg, velocity: F64) -> F64 {
+  (velocity + (leg.acceleration / 2.0 + leg.jerk * leg.time / 6.0) * leg.time) * leg.time
+}
+
 // Each step's legs have to take the follower from its height to the next step's.
 fn check_path(machine: Machine) {
-  for step, follower in machine.journey {
+  for step in 0..machine.journey.size {
     legs = crossing(machine, step)
-    var (height, velocity) = match follower {
-      :flying(flight) => (flight.height, flight.velocity)
+    var (height, velocity) = match machine.flight(step) {
+      some(flight) => (flight.height, flight.velocity)
       else => (F64(machine.motion(step).lift), F64(machine.motion(step).velocity.before))
     }
 
     var time = 0.0
     for leg in [some(legs.first), legs.after_landing].filter_map(leg => leg) {
-      height += leg.distance(velocity + leg.jolt, leg.time)
-      velocity += leg.jolt + leg.gain(leg.time)
+      height += distance(leg, velocity + leg.jolt)
+      velocity += leg.jolt + gain(leg)
       time += leg.time
     }
 

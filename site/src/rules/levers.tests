@@ -43,22 +43,19 @@ fn lift_at(cam: Cam, slice: Int) -> F64 {
 // cam is in its way.
 fn modeled_follower(machine: Machine) -> List<F64> {
   size = machine.journey.size
-  frequency = (500.0 * F64(machine.spring)).sqrt()
   var heights = List.filled_by(size * slices, slice => lift_at(machine.cam, slice))
-  for thrown_at, follower in machine.journey {
-    if follower is :flying(_) { continue }
-    squeeze = lift_at(machine.cam, thrown_at * slices) + 10_000.0
-    reach = F64(machine.motion(thrown_at).velocity.before * machine.rpm) / 60.0 / frequency
-    var step = thrown_at
-    while machine.journey[(step + 1) % size] is not :riding {
-      for slice in (step * slices)..((step + 1) * slices) {
-        angle = frequency * F64(slice - thrown_at * slices) / F64(12 * machine.rpm * slices)
-        edit height = heights[slice % (size * slices)]
-        height = max(height, squeeze * angle.cos() + reach * angle.sin() - 10_000.0)
-      }
+  for step, follower in machine.journey {
+    flight = machine.flight(step) else continue
+    next = machine.journey[(step + 1) % size]
 
-      step += 1
-      if machine.journey[step % size] is :landing { break }
+    // One that has just landed has been in the air again since then.
+    from = if follower is :landing(share) { share - 1.0 } else { 0.0 }
+    to = if next is :landing(share) { share } else { 1.0 }
+    for slice in -slices..slices {
+      steps = F64(slice) / F64(slices)
+      if not (from <= steps < to) { continue }
+      edit height = heights[(step * slices + slice).floor_mod(size * slices)]
+      height = max(height, flight.after(steps, machine.rpm, machine.spring).height)
     }
   }
 
@@ -106,8 +103,9 @@ test "a small shake is right even when it's what's left of a large flex" {
   check_jaw(Machine(cam_of(:polynomial, 30, 1, 30), 684, 18), 32)
 }
 
-test "ringing carries through the longest bounce that a search has found" {
-  machine = Machine(cam_of(:parabolic, 72, 199, 30), 794, 2)
-  expect machine.turns() == 4
+test "ringing carries through a long bounce" {
+  (rise, hold, fall, rpm, turns) = each((72, 199, 30, 794, 2), (59, 247, 37, 756, 13))
+  machine = Machine(cam_of(:parabolic, rise, hold, fall), rpm, 2)
+  expect machine.turns() == turns
   check_jaw(machine, 30)
 }

@@ -1,7 +1,7 @@
 // A cam with its spring, at one speed, and all that the figures show about it.
 import ./cams { Cam, Direction, Impact, Motion, Peak, Step }
 import ./contact { Rpm, Span, Stiffness }
-import ./flights { Follower }
+import ./flights { Flight, Follower }
 
 pub type Machine {
   pub readonly cam: Cam,
@@ -61,16 +61,26 @@ pub fn Machine.turns(self) -> Int {
 
 pub fn Machine.motion(self, step: Int) -> Motion { @turn[step % cams.steps_a_turn] }
 
+// The flight that the follower goes on with from this step, or none if it stays on the cam.
+pub fn Machine.flight(self, step: Int) -> Flight? {
+  @journey[step].flight(@motion(step), @rpm, @spring)
+}
+
 pub fn Machine.gap(self, step: Int) -> F64 {
   // No air is ever shown under the follower of a machine that has no marks.
-  claim if @lost.is_empty() or @journey[step] is not :flying(_) { result == 0.0 }
+  claim if @lost.is_empty() or @journey[step] is :riding { result == 0.0 }
+
+  // Nor under one that has landed, unless a mark has thrown it again.
+  claim if @journey[step] is :landing(_) and not contact.covers(@lost, step % 720) { result == 0.0 }
 
   // And a follower that's clear of the cam is never drawn on it.
   claim if @journey[step] is :flying(flight) and flight.height > F64(@turn[step % 720].lift) {
     result == flight.height - F64(@turn[step % 720].lift)
   }
 
-  @journey[step].gap(@motion(step).lift)
+  if @journey[step] is :riding { return 0.0 }
+  flight = @flight(step) else return 0.0
+  max(flight.height - F64(@motion(step).lift), 0.0)
 }
 
 pub fn Machine.follower_height(self, step: Int) -> F64 { F64(@motion(step).lift) + @gap(step) }
@@ -85,7 +95,7 @@ pub spec fn Machine.is_jolted(self, step: Int, direction: Direction) -> Bool {
   velocity = @turn[step % 720].velocity
   is_on_cam = @journey[step] is not :flying(_)
   match direction {
-    :upward => @journey[step] is :landing or (is_on_cam and velocity.after > velocity.before)
+    :upward => @journey[step] is :landing(_) or (is_on_cam and velocity.after > velocity.before)
     :downward => is_on_cam and velocity.after < velocity.before
   }
 }
@@ -94,7 +104,7 @@ pub fn Machine.is_struck(self, step: Int) -> Bool {
   claim result == (@is_jolted(step, :upward) or @is_jolted(step, :downward))
 
   match @journey[step] {
-    :landing => true
+    :landing(_) => true
     :riding => @motion(step).acceleration is :impact(_)
     :flying(_) => false
   }
@@ -117,7 +127,7 @@ pub fn Machine.blows(self) -> List<Impact> {
   for step, follower in @journey {
     if not @is_struck(step) { continue }
     is_let_go = @motion(step).acceleration == :impact(:downward)
-    if follower is :landing or not is_let_go { found.push(Impact { step, direction: :upward }) }
+    if follower is :landing(_) or not is_let_go { found.push(Impact { step, direction: :upward }) }
     if is_let_go { found.push(Impact { step, direction: :downward }) }
   }
 

@@ -1,7 +1,7 @@
 import ./samples { AnyCam, cam_of }
 
 fn landings(machine: Machine) -> List<Int> {
-  List.filled_by(720, step => step).filter(step => machine.journey[step] is :landing)
+  List.filled_by(720, step => step).filter(step => machine.journey[step] is :landing(_))
 }
 
 test "the follower first leaves the cam at the jump speed" (drawn: AnyCam, spring: Stiffness) {
@@ -52,7 +52,7 @@ test "a landing on a top corner is two blows, and a corner that's flown over is 
 
 test "a landing on a bottom corner is one blow, even at 0°" {
   expect ramp_blows(90, 60, 120, 704) == [(0, :upward), (180, :downward), (540, :upward)]
-  expect Machine(cam_of(:ramp, 200, 130, 30), 181, 4).journey[0] is :landing
+  expect Machine(cam_of(:ramp, 200, 130, 30), 181, 4).journey[0] is :landing(_)
   expect ramp_blows(200, 130, 30, 181).filter(((step, _)) => step == 0) == [(0, :upward)]
 }
 

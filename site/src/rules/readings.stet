@@ -2,7 +2,6 @@
 // micrometers, time is in turns, and forces are in micronewtons.
 import ./cams { steps_a_degree }
 import ./contact
-import ./flights { Flight }
 import ./machines { Machine }
 
 // Where a value changes abruptly, a reading has the one just after.
@@ -58,7 +57,9 @@ fn at_degree(machine: Machine, degree: Int) -> Reading {
 }
 
 fn at_step(machine: Machine, step: Int) -> Reading {
-  if machine.journey[step] is :flying(flight) { return in_the_air(machine, step, flight) }
+  if machine.journey[step] is not :riding and machine.flight(step) is not none {
+    return in_the_air(machine, step)
+  }
 
   motion = machine.motion(step)
   load: Load = match (motion.acceleration, contact.force(motion, machine.rpm, machine.spring)) {
@@ -67,13 +68,14 @@ fn at_step(machine: Machine, step: Int) -> Reading {
     (:impact(:upward), _) => :impact
 
     // The cam would have to pull from here on, so the follower is already on its spring alone.
-    else => return in_the_air(machine, step, Flight.thrown_by(motion))
+    else => return in_the_air(machine, step)
   }
 
   Reading { height: motion.lift, velocity: motion.velocity.after, load }
 }
 
-fn in_the_air(machine: Machine, step: Int, flight: Flight) -> Reading {
+fn in_the_air(machine: Machine, step: Int) -> Reading {
+  flight = machine.flight(step) else panic("the follower is on the cam")
   Reading {
     height: whole(machine.follower_height(step)),
     velocity: whole(flight.velocity),
