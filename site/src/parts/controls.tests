@@ -60,3 +60,77 @@ test "a swipe up from the rise's track leaves a guess answered" {
   expect tab.has_text(css(".verdict"), "Contact fails at 317 rpm.")
   expect tab.has_text(css("#closing table"), "317 rpm")
 }
+
+// Every slider that the page has, once the spring's figure is showing.
+fn all_sliders(tab: BrowserTab) -> List<Text> {
+  chapters = ["opening", "laws", "reshaping", "guessing", "stiffening", "challenge", "flexing"]
+  labels = [
+    "Cam angle", "Rise", "Hold", "Return", "Spring stiffness", "Machine speed", "Your guess",
+    "Lever frequency",
+  ]
+  found = chapters
+    .flat_map(chapter => labels.map(label => control(chapter, label)))
+    .filter(slider => tab.count(slider) == 1)
+  expect found.size == tab.count(css("input[type='range']"))
+  found
+}
+
+// The swipe at 45° is one that the browser takes for a scroll and for a slide as well.
+test "no swipe that scrolls the page changes anything that it shows, from any slider" {
+  set_time_limit(180s)
+  tab = open_phone()
+  (opener, along, right, down) = each(
+    ("Show it anyway", 0.8, 0.0, -120.0),
+    ("Just show me", 0.15, 20.0, 120.0),
+    ("Just show me", 0.6, -80.0, -80.0),
+  )
+
+  tab.tap(opener)
+  wait(5s)
+  tab.tap("Copy the numbers")
+  shown = tab.screen()
+  for slider in all_sliders(tab) {
+    swipe(tab, slider, along, right: right, down: down)
+    wait(300ms)
+    expect tab.screen() == shown
+  }
+}
+
+test "nor does a swipe pause a machine, or stop one that's running up to its answer" {
+  tab = open_phone()
+  tab.set_frame_rate(4)
+  tab.tap(control("guessing", "Play"))
+  tab.tap("Run it up")
+  for label in ["Cam angle", "Machine speed"] { swipe(tab, control("guessing", label), 0.9) }
+  expect tab.texts(css(".verdict")) == ["Still in contact…"]
+  expect tab.is_visible(control("guessing", "Pause"))
+  wait(5s)
+  expect settings(tab, "guessing") == ["443 rpm"]
+}
+
+test "a sideways drag is followed before the finger lifts, and what it squeezes springs back" {
+  tab = open_phone()
+  rise = control("challenge", "Rise")
+  (_, y) = touch(tab, rise, 0.5)
+  tab.finger_move(rise, tab.bounding_box(rise).width + 10.0, y)
+  expect settings(tab, "challenge")[..4] == ["330°", "0°", "30°", "0°"]
+  tab.finger_move(rise, -10.0, y - 60.0)
+  tab.finger_up()
+  expect settings(tab, "challenge")[..4] == ["30°", "60°", "120°", "150°"]
+}
+
+test "a tap on the angle's track or thumb pauses its machine, and keys still work after a swipe" {
+  tab = open_phone()
+  tab.set_frame_rate(4)
+  angle = control("challenge", "Cam angle")
+  for _ in 0..2 {
+    tab.tap(control("challenge", "Play"))
+    tab.tap(angle)
+    expect tab.is_visible(control("challenge", "Play"))
+    expect tab.texts(css("#challenge .angle")) == ["179°"]
+  }
+
+  swipe(tab, angle, 0.1)
+  tab.press_in(angle, "right")
+  expect tab.texts(css("#challenge .angle")) == ["180°"]
+}
