@@ -115,6 +115,10 @@ That a lift is from 0 to 20 mm, and that a slider's speed or spring is in range,
 - The height has three decimals, the acceleration two, and the speed and force one. A number has a point and a plain hyphen, and no unit or thousands separator. One that rounds to zero has no minus.
 - A press is answered beside the button, and to a screen reader, by "Copied." or "This browser wouldn't copy it.". The message goes when the law, timing, spring or speed changes, and doesn't come back if the change is undone. It moves no control.
 
+## Touch, the keyboard and high contrast
+
+- **Scrolling the page changes no setting.** A finger on a slider's track does nothing until it lifts or slides sideways. So a swipe that scrolls doesn't pause a machine, stop a run or take away an answer either. A finger's drag that's interrupted is undone, on a slider as on a knob.
+
 ## Decisions where the brief is silent
 
 - The follower is a rigid 2 kg with a pointed tip, and every spring is squeezed by 10 mm at rest. There's no friction, gravity or rebound, and only the lever flexes.
@@ -136,6 +140,6 @@ That a lift is from 0 to 20 mm, and that a slider's speed or spring is in range,
 
 ## The code
 
-In site/src, rules/ has the physics and the claims, and drawing/ turns those into curves and the copied table. Neither has vars or views. parts/ has the figures and controls, chapters/ has the essay, and design.stet and trial.stet hold the state that chapters share. "Levers flex" also reads the settings of "Your turn", in chapters/challenge.stet, to copy them. The clipboard is behind a port, in parts/copier.stet, so that a test can have the browser refuse.
+In site/src, rules/ has the physics and the claims, and drawing/ turns those into curves and the copied table. Neither has vars or views. parts/ has the figures and controls, with every slider made from parts/track.stet, chapters/ has the essay, and design.stet and trial.stet hold the state that chapters share. "Levers flex" also reads the settings of "Your turn", in chapters/challenge.stet, to copy them. The clipboard is behind a port, in parts/copier.stet, so that a test can have the browser refuse.
 
 It uses Stet's look, icons and extra/data_table. Three parts were left. widgets/range_slider has two thumbs on a line, where the timing needs three that push each other, on a circle too. widgets/tabs switches among panels, where the five laws are one setting and are best seen side by side. widgets/toasts shows a notice in the window's corner for a time, where "Copied." belongs beside its button until the machine changes.

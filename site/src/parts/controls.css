@@ -3,7 +3,7 @@
 .slider span { color: var(--phase, var(--chalk)); font-weight: 600 }
 .slider b { font-size: 1.15rem; font-weight: 600 }
 .slider small { grid-column: 1 / -1; color: var(--faint); font-size: 0.85rem }
-.slider input { grid-column: 1 / -1; width: 100%; margin: 0 }
+.slider .track { grid-column: 1 / -1; width: 100%; margin: 0 }
 
 .timing { display: grid; grid-template-columns: repeat(4, minmax(0, 1fr)); gap: 0.6rem 2rem }
 

@@ -3,6 +3,7 @@ import ../rules/contact { Rpm, Stiffness, softest_spring, stiffest_spring, top_s
 import ../rules/laws { Law }
 import ../rules/levers { Hertz, softest_lever, stiffest_lever }
 import ../rules/timing { Phase, Timing }
+import ./track { Track }
 
 pub const slowest_setting = 10
 
@@ -10,13 +11,13 @@ view Slider(label: Str, number: Int, unit: Str, on.slide: Int, ...input) {
   <label class="slider">
     <span>{label}</span>
     <b>"{number}{unit}"</b>
-    <input
-      type="range"
+    <Track
+      class="track"
       aria-label={label}
       aria-valuetext="{number}{unit}"
       ...
-      value={number}
-      on.input={on.slide(value)}
+      number={number}
+      on.slide={on.slide(value)}
     />
   </label>
 }

@@ -3,6 +3,7 @@ import icons { Icon }
 import page
 import ../rules/cams { steps_a_degree, steps_a_turn }
 import ../rules/timing { full_turn }
+import ./track { Track }
 
 // A jump at real speed is over between two frames.
 pub const slow_motion = 15
@@ -61,16 +62,16 @@ pub view Playback(turning: shaft) {
     >
       if turning.is_turning { <Icon name={icons.pause}/> } else { <Icon name={icons.play}/> }
     </button>
-    <input
-      type="range"
+    <Track
+      class="track"
       aria-label="Cam angle"
       min="0"
       max={turning.steps / steps_a_degree - 1}
-      value={degrees}
+      number={degrees}
       on.focus={turning.set_focus(true)}
       on.blur={turning.set_focus(false)}
-      on.pointerdown={turning.stop_at(degrees)}
-      on.input={turning.stop_at(value)}
+      on.grab={turning.stop_at(degrees)}
+      on.slide={turning.stop_at(value)}
     />
     <span class="angle">"{degrees % full_turn}°"</span>
   </div>
