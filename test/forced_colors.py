@@ -4,6 +4,7 @@
 Each shape is photographed with and without it, so it's compared with what's really behind it.
 """
 import os
+import signal
 import sys
 
 sys.dont_write_bytecode = True
@@ -29,6 +30,38 @@ SHAPES = [
     "#reshaping .knobs .phase-rise",
     "#reshaping .knobs .phase-hold",
 ]
+
+# Shows the spring's figure and a guess's pins, and turns a machine to its flash.
+PLAY = """async () => {
+  const until = async selector => {
+    while (!document.querySelector(selector)) await new Promise(requestAnimationFrame)
+  }
+  document.querySelector(".desk .primary").click()
+  await until(".pin.answer")
+  await until(".desk button[aria-disabled='false']")
+  const angle = document.querySelector("#stiffening [aria-label='Cam angle']")
+  angle.value = 131
+  angle.dispatchEvent(new Event("input", { bubbles: true }))
+  await until("#stiffening .flash")
+}"""
+
+# A selector for one of each kind of thing that's painted in a figure, other than words and controls.
+EVERY_SHAPE = """() => {
+  const kinds = new Map()
+  for (const [number, element] of document.querySelectorAll("figure *").entries()) {
+    if (element.closest("button, input, .checklist, table") || !element.checkVisibility()) continue
+    element.dataset.shape = number
+    const name = [element.parentElement, element]
+      .map(part => [part.localName, ...part.classList].join(".")).join(" ")
+      .replace(/\\.phase-\\w+/g, "")
+    const parts = !element.hasChildNodes() || element instanceof SVGTextElement ? [""] : []
+    if (getComputedStyle(element, "::before").content == '""') parts.push("::before")
+    for (const part of parts) {
+      if (!kinds.has(name + part)) kinds.set(name + part, `[data-shape="${number}"]${part}`)
+    }
+  }
+  return [...kinds]
+}"""
 
 # Scrolls to a shape, and gives the part of the page that it's in, with room for an arrow's head.
 FIND = """selector => {
@@ -80,13 +113,28 @@ def measure(tab, selector):
     return sum(changed for changed, _ in rows), [plain for _, plain in rows if plain]
 
 
-def faults(tab):
+def plain_pixels(tab, selector):
+    return sum(measure(tab, selector)[1])
+
+
+def faults(tab, usual):
+    for name, selector, before in usual:
+        now = plain_pixels(tab, selector)
+        if now < before / 2:
+            yield f"{name} has faded: {now} pixels stand out, where {before} usually do"
+
     for selector in SHAPES:
         size, rows = measure(tab, selector)
 
         # Many of a thin line's pixels are on its blurred edges, and a red mark is half on its cam.
         if sum(rows) <= size / 4:
             yield f"{selector} doesn't stand out: {sum(rows)} of its {size} pixels do"
+
+    # The cycloid is the chosen law in the first of these, and not in the second.
+    chosen, other = (plain_pixels(tab, f"{chapter} .law-picker > :last-child")
+                     for chapter in ["#challenge", "#flexing"])
+    if chosen < 2 * other:
+        yield "the chosen law looks like the others"
 
     _, head = measure(tab, "#challenge .impact::before")
     if len(head) < 16 or head != sorted(head) or head[0] * 3 > head[-1]:
@@ -96,13 +144,23 @@ def faults(tab):
 
 
 def main():
+    # A page that never shows what's waited for mustn't hang the tests.
+    signal.signal(signal.SIGALRM, lambda *_: sys.exit("the page took over five minutes"))
+    signal.alarm(300)
+
     found = []
     with open_site(os.environ["SITE"]) as (tab, address):
         tab.emulate({"prefers-reduced-motion": "reduce"})
         tab.visit(address, 1000, 800)
+        tab.run(PLAY)
+
+        # Whatever stands out in the page's own colors has to with forced ones.
+        shapes = [(name, shape, plain_pixels(tab, shape)) for name, shape in tab.run(EVERY_SHAPE)]
+        usual = [shape for shape in shapes if shape[2] >= 20]
+        assert len(usual) >= 20, "the figures' shapes weren't found"
         for theme in ["light", "dark"]:
             tab.emulate({"forced-colors": "active", "prefers-color-scheme": theme})
-            found += [f"{theme}: {fault}" for fault in faults(tab)]
+            found += [f"{theme}: {fault}" for fault in faults(tab, usual)]
 
     sys.exit("\n".join(found) or None)
 
