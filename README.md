@@ -15,7 +15,7 @@ Each machine can be paused and turned by hand, waits while its angle slider has 
 
     stet run --watch                  # serves the page, with Node 22.15 or later
     stet prove --thorough             # proves the claims
-    stet test --thorough --scripts    # runs the tests, which need Chromium
+    stet test --thorough --scripts    # runs the tests, which need Chromium and Python 3
     stet release                      # writes the site to site/dist
 
 ## The rules, and what's proved
@@ -118,6 +118,7 @@ That a lift is from 0 to 20 mm, and that a slider's speed or spring is in range,
 ## Touch, the keyboard and high contrast
 
 - **Scrolling the page changes no setting.** A finger on a slider's track does nothing until it lifts or slides sideways. So a swipe that scrolls doesn't pause a machine, stop a run or take away an answer either. A finger's drag that's interrupted is undone, on a slider as on a knob.
+- **With forced colors, light or dark, every drawing keeps its own colors on its own dark backdrop,** so red still means a loss of contact. The curves, spring, follower, lever, jaw and knobs stand out from it by 3 to 1 or more, and the legend has its keys. The words and controls round a drawing take the theme's colors. Only test/forced_colors.py checks this, from pictures, with Chromium's two emulated themes.
 
 ## Decisions where the brief is silent
 

@@ -72,3 +72,9 @@ details.prose summary { font-size: inherit }
   .bench { grid-template-columns: minmax(0, 1fr) }
   .bench > .bench-charts { grid-column: 1; margin-left: 2rem }
 }
+
+/* A theme's forced colors would replace a drawing's dark backdrop but not its light lines. So a
+   drawing keeps all of its own, and the words and controls round it take the theme's. */
+@media (forced-colors: active) {
+  figure .drawing { forced-color-adjust: none; background: var(--well); box-shadow: 0 0 0 4px var(--well) }
+}

@@ -136,10 +136,12 @@ def faults(tab, usual):
     if chosen < 2 * other:
         yield "the chosen law looks like the others"
 
-    _, head = measure(tab, "#challenge .impact::before")
-    if len(head) < 16 or head != sorted(head) or head[0] * 3 > head[-1]:
+    # An arrow's first rows are above its label.
+    _, arrow = measure(tab, "#challenge .impact")
+    head = arrow[:12]
+    if len(head) < 12 or head != sorted(head) or head[0] * 3 > head[-1]:
         yield f"an arrow's head isn't pointed: its rows are {head} pixels wide"
-    if len(measure(tab, "#challenge .impact")[1]) < 5 * len(head):
+    if len(arrow) < 100:
         yield "an arrow has no shaft"
 
 

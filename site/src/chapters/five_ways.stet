@@ -70,7 +70,7 @@ view RiseSketch(machine: Machine, step: Int) {
 
   live path = outline.line_through(@points)
 
-  <svg class="sketch phase-rise" viewBox="-14 -38 118 43" aria-hidden="true">
+  <svg class="sketch drawing phase-rise" viewBox="-14 -38 118 43" aria-hidden="true">
     <path class="dwells" d="M-12,0H0M90,-33.33h12"/>
     <path class="curve" d={@path}/>
     if @points.get(step) is some(point) { <circle cx={point.x} cy={point.y} r="3"/> }

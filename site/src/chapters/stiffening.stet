@@ -103,7 +103,7 @@ view Change(now: Int, before: Int, unit: Str) {
     "{now} {unit} "
     if now != before { <small>"{ratio.round_to(2)}× the first {before}"</small> }
   </p>
-  <div class="bar">
+  <div class="bar drawing">
     <span style.width="{(ratio * notch).round_to(1)}%"></span><i style.left="{notch}%"></i>
   </div>
 }

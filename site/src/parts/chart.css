@@ -51,3 +51,15 @@ path { fill: none; vector-effect: non-scaling-stroke; stroke-linejoin: round }
   .heading { margin-left: -2rem }
   .heading b, .summary { font-size: 0.82rem }
 }
+
+@media (forced-colors: active) {
+  /* The backdrop reaches as far as an arrow's head. */
+  .chart .paper { margin-block: 12px; box-shadow: 0 -5px 0 7px var(--well), 0 5px 0 7px var(--well) }
+  .tick { forced-color-adjust: auto; margin-right: 2px }
+  .playhead { forced-color-adjust: none }
+  .phase-bar { border-radius: 0 }
+  .phase-bar div { outline: 1px solid; outline-offset: -1px }
+
+  /* These knobs have no drawing behind them. */
+  .knobs > :global(.knob) { forced-color-adjust: none; background: CanvasText; color: Canvas; box-shadow: 0 0 0 3px Canvas }
+}

@@ -57,7 +57,7 @@ view Chart(plot: Plot, shares: Timing) {
       <span><b>{plot.title}</b> " in {plot.unit}"</span>
       <span class="summary" class.alarming={plot.is_alarming}>{plot.summary}</span>
     </div>
-    <div class="paper">
+    <div class="paper drawing">
       for i, tick in scale.ticks() key i {
         <span class="tick" aria-hidden="true" style.top="{scale.depth(tick)}%">{tick}</span>
       }

@@ -18,7 +18,7 @@ pub view CloseUp(jaw: Jaw, step: Int) {
       <b>"Close-up"</b>
       <span class="offset">"jaw {offset_text(offset)}"</span>
     </div>
-    <div class="window">
+    <div class="window drawing">
       <svg
         viewBox="0 0 100 100"
         preserveAspectRatio="none"

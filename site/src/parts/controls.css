@@ -15,3 +15,7 @@
   :global(.two-up) > .slider > * { grid-column: 1 / -1 }
   .timing { grid-template-columns: repeat(2, minmax(0, 1fr)); column-gap: 1.25rem }
 }
+
+@media (forced-colors: active) {
+  .law-picker button[aria-pressed="true"] { background: Highlight; color: HighlightText }
+}

@@ -22,7 +22,7 @@ pub view Dial(turn: [Motion], earlier: [Motion], shares: Timing, step: Int, on.r
     @gesture.move_to(from + (bearing - from + 180.0).floor_mod(360.0) - 180.0, event)
   }
 
-  <div class="dial" on.pointermove={follow(event)}>
+  <div class="dial drawing" on.pointermove={follow(event)}>
     <svg
       viewBox="{-reach} {-reach} {2.0 * reach} {2.0 * reach}"
       role="img"

@@ -53,7 +53,7 @@ fn press(guess: Rpm) {
 
 // Pins under the slider, for the guess and the answer.
 view Ruler(guess: Rpm?, answer: Rpm?) {
-  <div class="ruler" aria-hidden="true">
+  <div class="ruler drawing" aria-hidden="true">
     if answer is some(rpm) {
       <span class="jump-zone" style.left="{along(rpm)}%"></span>
       <span class="pin answer" style.left="{along(rpm)}%">"jumps"</span>

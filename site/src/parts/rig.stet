@@ -18,7 +18,7 @@ pub view Rig(machine: Machine, step: Int) {
   wire = 0.6 * F64(machine.spring).sqrt()
   is_in_air = machine.gap(step) >= 100.0
 
-  <span class="rig">
+  <span class="rig drawing">
     <svg
       viewBox="{-stage.width / 2.0} {stage.top} {stage.width} {stage.height}"
       role="img"

@@ -15,3 +15,10 @@
   .bench-machine > :global(.rig) { grid-row: span 2 }
   .bench-machine .caption { align-self: start }
 }
+
+/* A key is the color that it is in the charts, on a patch of their backdrop. */
+@media (forced-colors: active) {
+  .legend span::before { forced-color-adjust: none; box-shadow: 0 0 0 3px var(--well) }
+  .key-flight::before { height: 4px }
+  .key-ghost::before { background: var(--well) }
+}
