@@ -1,5 +1,5 @@
 import test_tabs { BrowserTab, css }
-import ./reading { attribute, button, control, open_still }
+import ./reading { attribute, button, control, curve, open_still }
 
 with test_tabs
 
@@ -87,4 +87,34 @@ test "a landing in the next turn has its arrow, and the picture goes on to its f
   expect not tab.has_text(css("#challenge .bench-machine"), "Turn")
   tab.type(control("challenge", "Machine speed"), "800")
   expect tab.value(angle) == "455"
+}
+
+// The forces that the chart has at this angle, to the nearest newton.
+fn forces_at(tab: BrowserTab, degrees: F64) -> List<Int> {
+  curve(tab, "#challenge .chart-force")
+    .filter(point => point.x == degrees)
+    .map(point => point.y.round().to_int_clamped())
+    .sorted()
+}
+
+test "the force chart has 0 N for a turn that's in the air, beside the other turn's force" {
+  tab = open_still()
+  tab.click(button("challenge", "Straight ramp"))
+  for (label, number) in [
+    ("Rise", 30), ("Return", 31), ("Hold", 299), ("Spring stiffness", 2), ("Machine speed", 800),
+    ("Cam angle", 560),
+  ] {
+    tab.type(control("challenge", label), "{number}")
+  }
+
+  expect tab.texts(css("#challenge .gap-size")) == ["74.2 mm of air"]
+  expect tab.count(css("#challenge .impact")) == 4
+  for (direction, degrees) in [
+    ("upward", "27"), ("downward", "30"), ("upward", "59.5"), ("downward", "329"),
+  ] {
+    expect tab.count(css("#challenge .impact-{direction}[aria-label='Impact at {degrees}°']")) == 1
+  }
+
+  expect forces_at(tab, 200.0) == [0, 60]
+  expect forces_at(tab, 45.0) == [0, 0] and forces_at(tab, 345.0) == [0, 0]
 }
