@@ -1,6 +1,8 @@
 import ../rules/contact { Rpm, Stiffness }
 import ../rules/laws { Law }
-import ../rules/samples { AnyCam, WildMachine, cam_of }
+import ../rules/levers { Jaw }
+import ../rules/samples { AnyCam, Rebounder, Running, WildMachine, cam_of }
+import ./flex_plots
 
 fn drawn(plot: Plot, pen: Pen) -> List<Point> {
   plot.traces
@@ -31,6 +33,59 @@ test "a force chart shows pulls only where it's marked, and no force at an impac
 }
 
 test "so does one of several turns" (wild: WildMachine) { check_forces(wild.machine()) }
+
+// What the picture's follower puts on the cam just before and just after a step, in newtons.
+fn modeled_forces(machine: Machine, step: Int) -> List<F64> {
+  if machine.journey[step] is :flying(_) { return [0.0] }
+  if machine.journey[step] is :landing(_) { return [] }
+  motion = machine.motion(step)
+  :finite(sides) = motion.acceleration else return []
+  spring = F64(machine.spring * (10_000 + motion.lift)) / 1000.0
+  [sides.before, sides.after].map(
+    asked => max(spring + 2e-6 * F64(asked) * (F64(machine.rpm) / 60.0).powi(2), 0.0)
+  )
+}
+
+// The values that a chart's curves have at each step of a turn.
+fn values_by_step(points: [Point]) -> List<List<F64>> {
+  var values = List.filled(720, List<F64>())
+  for point in points { values[(2.0 * point.x).to_int_clamped(0, 719)].push(point.y) }
+  values
+}
+
+fn has_all(values: [F64], wanted: [F64]) -> Bool {
+  wanted.all(one => values.any(value => value.is_near(one, 0.001)))
+}
+
+fn check_every_turn(machine: Machine) {
+  jaw = Jaw(machine, 65)
+  forces = values_by_step(drawn(force(machine), :main))
+  heights = values_by_step(drawn(height(machine), :main) + drawn(height(machine), :flight))
+  flexes = values_by_step(drawn(flex_plots.flex(jaw), :main))
+  for step in 0..720 {
+    passes = List.filled_by(machine.turns(), turn => 720 * turn + step)
+    felt = passes.flat_map(pass => modeled_forces(machine, pass))
+    expect has_all(forces[step], felt) and has_all(felt, forces[step])
+    expect has_all(heights[step], passes.map(pass => machine.follower_height(pass) / 1000.0))
+    expect has_all(flexes[step], passes.map(pass => jaw.flex[pass] / 1000.0))
+  }
+}
+
+test "each chart has what the follower does in every turn, and no other force" (
+  any_cam: AnyCam,
+  rpm: Running,
+  spring: Stiffness,
+) {
+  check_every_turn(Machine(any_cam.cam(), rpm, spring))
+}
+
+test "so it has for a flight that outlasts a turn" (wild: WildMachine) {
+  check_every_turn(wild.machine())
+}
+
+test "so it has for a follower that's thrown again as it lands" (rebounder: Rebounder) {
+  check_every_turn(rebounder.machine())
+}
 
 test "a follower that's thrown is seen to land" (wild: WildMachine) {
   machine = wild.machine()
