@@ -53,6 +53,8 @@ A flight starts and lands at its true moments between the steps. A throw's heigh
 - a peak load or acceleration is one that some step has, and no step has more;
 - each goal of the first order is met, and that order is filled, exactly when the machine does what's asked. A peak of exactly 280 N passes.
 
+**The force chart has every turn's force.** It's proved that the force that's worked out for a step of any turn is 0 in the air, is the push that the follower needs when it's on the cam, and is left out exactly at that turn's impacts. That each turn then gets its curve is only tested. A machine of one turn has one curve, and a curve that crosses an arrow is another turn's.
+
 **The picture has room for the whole throw.** It's proved that:
 
 - it makes room for the follower's greatest height in any turn, and isn't zoomed out unless that's above 50 mm;

@@ -50,7 +50,6 @@ pub fn force(machine: Machine) -> Plot {
   claim result.is_alarming == (machine.peak_load() == :impact)
 
   peak = machine.peak_load()
-  steps = machine.turn.size
   Plot {
     name: "force",
     title: "Force on the cam",
@@ -59,8 +58,8 @@ pub fn force(machine: Machine) -> Plot {
     is_alarming: peak == :impact,
     least_scale: Scale { low: -80.0, high: 250.0 },
     traces: [
-      trace(:main, steps, step => push(machine, step), units.newtons),
-      trace(:pull, steps, step => missing_pull(machine, step), units.newtons),
+      trace(:main, machine.journey.size, step => push(machine, step), units.newtons),
+      trace(:pull, machine.turn.size, step => missing_pull(machine, step), units.newtons),
     ],
     impacts: machine.blows(),
     lost: machine.lost,
@@ -87,17 +86,24 @@ pub fn load_text(load: Peak) -> Text {
   }
 }
 
-// What the cam really feels at this point of its outline, or none if it's ever struck there.
-fn push(machine: Machine, step: Step) -> Sides? {
-  claim (result is none) == any turn in 0..machine.turns() { machine.is_struck(720 * turn + step) }
+// What the cam really feels at this step of the journey, or none if it's struck.
+fn push(machine: Machine, step: Int) -> Sides? {
+  require 0 <= step < machine.journey.size
+
+  claim (result is none) == machine.is_struck(step)
   claim if result is some(felt) { felt.before >= 0 and felt.after >= 0 }
 
-  passes = List.filled_by(machine.turns(), turn => steps_a_turn * turn + step)
-  if passes.any(pass => machine.is_struck(pass)) { return none }
-  if passes.all(pass => machine.journey[pass] is :flying(_)) {
-    return Sides { before: 0, after: 0 }
+  // A follower in the air puts nothing on the cam, and one on the cam all of the push that it
+  // needs.
+  claim if machine.journey[step] is :flying(_) { result == Sides { before: 0, after: 0 } }
+  claim if machine.journey[step] is :riding and result is some(felt) {
+    contact.force(machine.turn[step % 720], machine.rpm, machine.spring) is :finite(asked)
+      and felt.before == max(asked.before, 0)
+      and felt.after == max(asked.after, 0)
   }
 
+  if machine.is_struck(step) { return none }
+  if machine.journey[step] is :flying(_) { return Sides { before: 0, after: 0 } }
   sides = try needed(machine, step)
   Sides { before: max(sides.before, 0), after: max(sides.after, 0) }
 }
@@ -113,6 +119,6 @@ fn missing_pull(machine: Machine, step: Step) -> Sides? {
 }
 
 fn needed(machine: Machine, step: Int) -> Sides? {
-  :finite(sides) = contact.force(machine.turn[step], machine.rpm, machine.spring) else return none
+  :finite(sides) = contact.force(machine.motion(step), machine.rpm, machine.spring) else return none
   sides
 }

@@ -13,9 +13,15 @@ fn drawn(plot: Plot, pen: Pen) -> List<Point> {
 
 fn check_forces(machine: Machine) {
   plot = force(machine)
-  for point in drawn(plot, :main) {
-    expect point.y >= 0.0
-    expect not plot.impacts.any(impact => degrees_at(impact.step) == point.x)
+  for point in drawn(plot, :main) { expect point.y >= 0.0 }
+
+  // A turn's curve breaks at its own impacts, so only the other turns' curves pass there.
+  strokes = plot.traces.filter(curve => curve.pen == :main).flat_map(curve => curve.strokes)
+  for impact in plot.impacts {
+    x = degrees_at(impact.step)
+    struck = Set.of(plot.impacts.map(other => other.step).filter(step => degrees_at(step) == x))
+    expect strokes.count(stroke => stroke[0].x <= x <= stroke[stroke.size - 1].x)
+      == machine.turns() - struck.size
   }
 
   for point in drawn(plot, :pull) {

@@ -1,5 +1,5 @@
 // The charts of the motion that a cam asks for, each with the ghost of an earlier cam.
-import ../rules/cams { Impact, Motion, Sides }
+import ../rules/cams { Impact, Motion, Sides, steps_a_turn }
 import ./outline { Point, degrees_at }
 import ./plots { Pen, Plot, Scale, Trace }
 import ./units
@@ -84,10 +84,12 @@ fn acceleration_trace(pen: Pen, turn: [Motion]) -> Trace {
   )
 }
 
-// Plots both sides of each step, so that an abrupt change is drawn as a vertical line.
+// Plots both sides of each step, so that an abrupt change is drawn as a vertical line. Each turn
+// has a curve of its own.
 pub fn trace(pen: Pen, steps: Int, sides_at: fn(Int) -> Sides?, to_unit: fn(Int) -> F64) -> Trace {
   var points = List<Point?>()
   for step in 0..steps {
+    if step % steps_a_turn == 0 { points.push(none) }
     sides = sides_at(step)
     points.push(sides.map(both => Point { x: degrees_at(step), y: to_unit(both.before) }))
     points.push(sides.map(both => Point { x: degrees_at(step), y: to_unit(both.after) }))
