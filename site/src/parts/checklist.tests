@@ -26,3 +26,18 @@ test "going back from Start over in a low window, no control is under the checkl
   tab.focus(button("flexing", "Start over"))
   expect walk(tab, "flexing", "shift+tab", 360) == 15
 }
+
+// The checklist stays at the top up to a width of 800, and is tallest in the narrowest window.
+test "every control that Tab or Shift+Tab reaches is clear of the checklist, in any window" {
+  set_time_limit(120s)
+  tab = open_still()
+  (width, height) = each((340, 360), (390, 844), (340, 480), (500, 420), (640, 360), (800, 600))
+  tab.resize(width, height)
+  expect tab.count(css(".checklist")) == 2
+  for (chapter, controls) in [("challenge", 14), ("flexing", 15)] {
+    tab.press_in(css("#{chapter} summary"), "shift+tab")
+    expect walk(tab, chapter, "shift+tab", height) == controls
+    tab.press("tab")
+    expect walk(tab, chapter, "tab", height) == controls
+  }
+}
