@@ -120,7 +120,10 @@ That a lift is from 0 to 20 mm, and that a slider's speed or spring is in range,
 ## Touch, the keyboard and high contrast
 
 - **Scrolling the page changes no setting.** A finger on a slider's track does nothing until it lifts or slides sideways. So a swipe that scrolls doesn't pause a machine, stop a run or take away an answer either. A finger's drag that's interrupted is undone, on a slider as on a knob.
-- **With forced colors, light or dark, every drawing keeps its own colors on its own dark backdrop,** so red still means a loss of contact. The curves, spring, follower, lever, jaw and knobs stand out from it by 3 to 1 or more, and the legend has its keys. The words and controls round a drawing take the theme's colors. Only test/forced_colors.py checks this, from pictures, with Chromium's two emulated themes.
+- **A control that's reached by Tab or Shift+Tab is wholly clear of the checklist,** in any window from 340 × 360 up. The checklist stays at the top of a window that's 800 pixels wide or less.
+- **With forced colors, light or dark, every drawing keeps its own colors on its own dark backdrop,** so red still means a loss of contact. The curves, spring, follower, lever, jaw and knobs stand out from it by 3 to 1 or more, and the legend has its keys. The words and controls round a drawing take the theme's colors.
+
+These three are only tested, in Chromium, with touch and forced colors emulated. Stet's page tests can't force colors, so test/forced_colors.py takes pictures of the built site.
 
 ## Decisions where the brief is silent
 

@@ -9,4 +9,8 @@ li, li span { display: flex; align-items: center; gap: 0.35rem; margin: 0 }
 @media (max-width: 50rem) {
   .checklist { position: sticky; top: 0.25rem; z-index: 2; padding: 0.5rem 0.75rem; row-gap: 0.2rem }
   ul { display: grid; grid-template-columns: auto auto; font-size: 0.8rem; column-gap: 0.3rem }
+
+  /* A browser scrolls the focus into view without minding what's over it. This is room for the
+     tallest checklist, which is under 13rem, and for a slider's label. */
+  .checklist ~ :global(* :is(a, button, input)) { scroll-margin-top: 15rem }
 }
