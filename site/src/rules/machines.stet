@@ -63,6 +63,8 @@ pub fn Machine.motion(self, step: Int) -> Motion { @turn[step % cams.steps_a_tur
 
 // The flight that the follower goes on with from this step, or none if it stays on the cam.
 pub fn Machine.flight(self, step: Int) -> Flight? {
+  // This spares working out the force again for each of the many steps that are ridden.
+  if @journey[(step + 1) % @journey.size] is :riding { return none }
   @journey[step].flight(@motion(step), @rpm, @spring)
 }
 
