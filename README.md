@@ -22,7 +22,7 @@ Each machine can be paused and turned by hand, waits while its angle slider has 
 
 A turn is worked out in 720 steps of half a degree, with lifts and forces in whole micrometers and micronewtons. The proofs are about those steps, and about calls that end without a panic. They say nothing of what happens between two steps. The very first pull can fall between two, so a jump speed is sometimes 1 rpm higher than the exact one. "Never jumps" is then ticked at 1 rpm too many.
 
-A flight starts and lands at its true moments between the steps. A throw's height is within 2% of the small print's model, or 0.2 mm if that's more, and its shake within 2% or 0.01 mm. That's only tested, and it has one limit:
+A flight starts and lands at its true moments between the steps, so it dates from up to a step before its first mark. A throw's height is within 2% of the small print's model, or 0.2 mm if that's more, and its shake within 2% or 0.01 mm. That's only tested, and it has one limit:
 
 - **A few bounces are so touchy that no figure is the right one.** The cycloid at 36/278/46 (rise/hold/return), 2 N/mm and 706 rpm gives anything from 85 to 120 mm, by how finely it's worked out. The page shows one settled pattern, the same on every visit, and gives no warning. In a search, a landing that was moved by a thousandth of a step changed the height by over 2% for none of 150,000 machines of any kind, and for 30 of 150,000 fast ones with steep strokes and 2 N/mm. The widest spread was from 81 to 130 mm.
 
@@ -33,7 +33,7 @@ A flight starts and lands at its true moments between the steps. A throw's heigh
 - a step is marked exactly when the follower must slow down harder than the spring can slow it, or lose velocity at once;
 - the height and force charts are given just those marks, and the height chart says "stays on the cam" exactly when there are none;
 - some step needs a pull at the jump speed and at every higher one up to 800 rpm, and none does at any lower one;
-- the follower leaves the cam only at a marked step, even at the end of a turn, and never leaves if there's no mark. Its flight dates from where that pull began, up to a step before;
+- the follower leaves the cam only at a marked step, even at the end of a turn, and never leaves if there's no mark;
 - a lower speed or a stiffer spring never adds a mark.
 
 **An abrupt change in velocity is an impact, and never has a finite acceleration.** It's proved that:
@@ -53,7 +53,7 @@ A flight starts and lands at its true moments between the steps. A throw's heigh
 - a peak load or acceleration is one that some step has, and no step has more;
 - each goal of the first order is met, and that order is filled, exactly when the machine does what's asked. A peak of exactly 280 N passes.
 
-**The force chart has every turn's force.** It's proved that the force that's worked out for a step of any turn is 0 in the air, is the push that the follower needs when it's on the cam, and is left out exactly at that turn's impacts. That each turn then gets its curve is only tested. A machine of one turn has one curve, and a curve that crosses an arrow is another turn's.
+**The force chart has every turn's force.** It's proved that the force that's worked out for a step of any turn is 0 in the air, is the push that the follower needs on the cam, or 0 where that would be a pull, and is left out exactly at that turn's impacts. That each turn then gets its curve is only tested. A machine of one turn has one curve, and a curve that crosses an arrow is another turn's.
 
 **The picture has room for the whole throw.** It's proved that:
 
@@ -121,7 +121,7 @@ That a lift is from 0 to 20 mm, and that a slider's speed or spring is in range,
 
 - **Scrolling the page changes no setting.** A finger on a slider's track does nothing until it lifts or slides sideways. So a swipe that scrolls doesn't pause a machine, stop a run or take away an answer either. A finger's drag that's interrupted is undone, on a slider as on a knob.
 - **A control that's reached by Tab or Shift+Tab is wholly clear of the checklist,** in any window from 340 × 360 up. The checklist stays at the top of a window that's 800 pixels wide or less.
-- **With forced colors, light or dark, every drawing keeps its own colors on its own dark backdrop,** so red still means a loss of contact. The curves, spring, follower, lever, jaw and knobs stand out from it by 3 to 1 or more, and the legend has its keys. The words and controls round a drawing take the theme's colors.
+- **With forced colors, light or dark, every drawing keeps its own colors on its own dark backdrop,** so red still means a loss of contact. The curves, spring, follower, lever, jaw and knobs stand out from what's behind them by 3 to 1 or more, and the legend has its keys. The words and controls round a drawing, and the knobs above the charts, take the theme's colors.
 
 These three are only tested, in Chromium, with touch and forced colors emulated. Stet's page tests can't force colors, so test/forced_colors.py takes pictures of the built site.
 

@@ -1,4 +1,4 @@
-import ./samples { AnyCam, WildMachine, cam_of }
+import ./samples { AnyCam, Rebounder, WildMachine, cam_of }
 
 // No cam on the page slows its follower in the last half degree, so this one is turned on its
 // shaft.
@@ -77,5 +77,10 @@ test "a flight swings on its spring, and lands as soon as it meets the cam" (
 
 test "so does a flight that outlasts a turn" (wild: WildMachine) {
   machine = wild.machine()
+  check_flights(machine.turn, machine.rpm, machine.spring)
+}
+
+test "so does one that begins as another lands" (drawn: Rebounder) {
+  machine = drawn.machine()
   check_flights(machine.turn, machine.rpm, machine.spring)
 }

@@ -1,5 +1,5 @@
 import ./contact { Stiffness }
-import ./samples { AnyCam, Running, WildMachine, cam_of }
+import ./samples { AnyCam, Rebounder, Running, WildMachine, cam_of }
 
 // At 300 rpm the ramp lets go at 0.4 m/s, with the spring squeezed by 30 mm. It's back in
 // 2 × atan(400 / √2000 / 30) / √2000 = 12.958 ms, which is 46.65 steps, and as fast as it left.
@@ -52,4 +52,8 @@ test "the legs join up the journey's steps" (drawn: AnyCam, rpm: Running, spring
 
 test "so do those of a flight that outlasts a turn" (wild: WildMachine) {
   check_path(wild.machine())
+}
+
+test "so do those of a follower that's thrown again as it lands" (drawn: Rebounder) {
+  check_path(drawn.machine())
 }

@@ -1,5 +1,5 @@
 import ./contact { Rpm, Stiffness }
-import ./samples { AnyCam, WildMachine, cam_of }
+import ./samples { AnyCam, Rebounder, WildMachine, cam_of }
 
 fn flagged(machine: Machine) -> List<Int> {
   readings = each_degree(machine)
@@ -75,4 +75,8 @@ test "the readings obey the laws of motion" (drawn: AnyCam, rpm: Rpm, spring: St
 
 test "so do those of a flight that outlasts a turn" (wild: WildMachine) {
   check_physics(wild.machine())
+}
+
+test "so do those of a follower that's thrown again as it lands" (drawn: Rebounder) {
+  check_physics(drawn.machine())
 }
