@@ -1,5 +1,5 @@
 import test_tabs { css, wait }
-import ./chapters/reading { control, open_still }
+import ./page_helpers { control, open_still }
 
 with test_tabs
 

@@ -1,5 +1,5 @@
 import test_tabs { BrowserTab, css, wait }
-import ./chapters/reading { button, control, open_still }
+import ./page_helpers { button, control, open_still }
 import ./rules/contact
 import ./rules/laws { Law }
 import ./rules/samples { cam_of }

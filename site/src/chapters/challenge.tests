@@ -1,5 +1,5 @@
 import test_tabs { BrowserTab, css }
-import ./reading { attribute, button, control, curve, open_still }
+import ../page_helpers { attribute, button, control, curve, open_still }
 
 with test_tabs
 

@@ -2,7 +2,7 @@ import test_tabs { BrowserTab, css, wait }
 import ../rules/laws { Law }
 import ../rules/machines { Machine }
 import ../rules/samples { cam_of }
-import ./reading { control, open_still }
+import ../page_helpers { control, open_still }
 
 with test_tabs
 

@@ -1,6 +1,6 @@
 import test_tabs { css }
 import ../rules/laws { Law }
-import ./reading { attribute, control, open_still }
+import ../page_helpers { attribute, control, open_still }
 
 with test_tabs
 

@@ -1,6 +1,6 @@
 import test_tabs { BoundingBox, BrowserTab, css, wait }
 import ../rules/laws { Law }
-import ./reading { attribute, button, control, curve, open_still }
+import ../page_helpers { attribute, button, control, curve, open_still }
 
 with test_tabs
 

@@ -1,5 +1,5 @@
 import test_tabs { BrowserTab, css, wait }
-import ./reading { attribute, button, control, curve, open_still, passes, points }
+import ../page_helpers { attribute, button, control, curve, open_still, passes, points }
 
 with test_tabs
 

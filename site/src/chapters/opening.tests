@@ -1,5 +1,5 @@
 import test_tabs { css, open_tab, wait }
-import ./reading { attribute, control, open_still, points }
+import ../page_helpers { attribute, control, open_still, points }
 
 with test_tabs
 

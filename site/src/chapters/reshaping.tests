@@ -1,6 +1,6 @@
 import test_tabs { BrowserTab, css }
 import ../rules/samples { AnyCam }
-import ./reading { attribute, button, control, curve, open_still, passes }
+import ../page_helpers { attribute, button, control, curve, open_still, passes }
 
 with test_tabs
 

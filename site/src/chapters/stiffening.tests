@@ -1,5 +1,5 @@
 import test_tabs { BrowserTab, css, wait }
-import ./reading { attribute, control, curve, open_still, passes }
+import ../page_helpers { attribute, control, curve, open_still, passes }
 
 with test_tabs
 

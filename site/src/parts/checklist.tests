@@ -1,5 +1,5 @@
 import test_tabs { BrowserTab, css }
-import ../chapters/reading { button, open_still }
+import ../page_helpers { button, open_still }
 
 with test_tabs
 

@@ -1,5 +1,5 @@
 import test_tabs { BrowserTab, css, open_blank_tab, wait }
-import ../chapters/reading { control }
+import ../page_helpers { control }
 
 with test_tabs
 

@@ -1,6 +1,6 @@
 import tasks
 import test_tabs { BrowserTab, css, wait }
-import ../chapters/reading { button, control, open_still }
+import ../page_helpers { button, control, open_still }
 
 with test_tabs
 

@@ -1,5 +1,5 @@
 import test_tabs { BoundingBox, BrowserTab, css, open_blank_tab }
-import ../chapters/reading { control, curve, open_still, passes, points }
+import ../page_helpers { control, curve, open_still, passes, points }
 
 with test_tabs
 

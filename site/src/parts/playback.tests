@@ -1,5 +1,5 @@
 import test_tabs { css, open_tab, wait }
-import ../chapters/reading { control }
+import ../page_helpers { control }
 
 with test_tabs
 

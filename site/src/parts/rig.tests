@@ -1,5 +1,5 @@
 import test_tabs { BoundingBox, BrowserTab, css }
-import ../chapters/reading { attribute, button, control, curve, open_still, points }
+import ../page_helpers { attribute, button, control, curve, open_still, points }
 import ../rules/laws { Law }
 import ../rules/machines { Machine }
 import ../rules/samples { cam_of }

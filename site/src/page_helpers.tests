@@ -1,6 +1,6 @@
-// Helpers for the page tests.
+// What the page tests share: opening the page, working its controls, and reading it back.
 import test_tabs { BrowserTab, css, open_blank_tab }
-import ../drawing/outline { Point }
+import ./drawing/outline { Point }
 
 // Opens the page with every figure paused, as it is for someone who has asked for less motion.
 pub fn open_still() -> BrowserTab {
