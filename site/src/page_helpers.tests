@@ -1,6 +1,9 @@
 // What the page tests share: opening the page, working its controls, and reading it back.
 import test_tabs { BrowserTab, css, open_blank_tab }
 import ./drawing/outline { Point }
+import ./rules/laws { Law }
+import ./rules/machines { Machine }
+import ./rules/timing { Timing }
 
 // Opens the page with every figure paused, as it is for someone who has asked for less motion.
 pub fn open_still() -> BrowserTab {
@@ -14,6 +17,39 @@ pub fn open_still() -> BrowserTab {
 pub fn control(chapter: Str, label: Str) -> Text { css("#{chapter} [aria-label='{label}']") }
 
 pub fn button(chapter: Str, label: Str) -> Text { css("#{chapter} button", text: label) }
+
+// The test fails if the slider doesn't take the number.
+pub fn set(tab: BrowserTab, chapter: Str, label: Str, number: Int) {
+  tab.type(control(chapter, label), "{number}")
+  expect tab.value(control(chapter, label)) == "{number}"
+}
+
+pub fn pick(tab: BrowserTab, chapter: Str, law: Law) {
+  tab.click(button(chapter, law.label))
+  expect tab.attribute(button(chapter, law.label), "aria-pressed") == "true"
+}
+
+// A slider squeezes the hold first and the rise last, so in this order none undoes an earlier one.
+pub fn retime(tab: BrowserTab, chapter: Str, wanted: Timing) {
+  set(tab, chapter, "Rise", wanted.rise)
+  set(tab, chapter, "Return", wanted.fall)
+  set(tab, chapter, "Hold", wanted.hold)
+  expect phases(tab, chapter)
+    == ["{wanted.rise}°", "{wanted.hold}°", "{wanted.fall}°", "{wanted.rest}°"]
+}
+
+// Gives a chapter's figure exactly this machine, or fails.
+pub fn build(tab: BrowserTab, chapter: Str, machine: Machine) {
+  pick(tab, chapter, machine.cam.law)
+  retime(tab, chapter, machine.cam.timing)
+  set(tab, chapter, "Spring stiffness", machine.spring)
+  set(tab, chapter, "Machine speed", machine.rpm)
+}
+
+// The rise, the hold, the return and the rest, as the sliders show them.
+pub fn phases(tab: BrowserTab, chapter: Str) -> List<Text> {
+  tab.texts(css("#{chapter} .timing b"))
+}
 
 pub fn attribute(tab: BrowserTab, selector: Str, name: Str) -> Text {
   tab.attribute(css(selector), name) else panic("there's no such attribute")

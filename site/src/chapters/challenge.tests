@@ -1,5 +1,6 @@
 import test_tabs { BrowserTab, css }
-import ../page_helpers { attribute, button, control, curve, open_still }
+import ../page_helpers { attribute, build, button, control, curve, open_still, set }
+import ../rules/samples { cam_of }
 
 with test_tabs
 
@@ -99,14 +100,8 @@ fn forces_at(tab: BrowserTab, degrees: F64) -> List<Int> {
 
 test "the force chart has 0 N for a turn that's in the air, beside the other turn's force" {
   tab = open_still()
-  tab.click(button("challenge", "Straight ramp"))
-  for (label, number) in [
-    ("Rise", 30), ("Return", 31), ("Hold", 299), ("Spring stiffness", 2), ("Machine speed", 800),
-    ("Cam angle", 560),
-  ] {
-    tab.type(control("challenge", label), "{number}")
-  }
-
+  build(tab, "challenge", Machine(cam_of(:ramp, 30, 299, 31), 800, 2))
+  set(tab, "challenge", "Cam angle", 560)
   expect tab.texts(css("#challenge .gap-size")) == ["74.2 mm of air"]
   expect tab.count(css("#challenge .impact")) == 4
   for (direction, degrees) in [

@@ -1,33 +1,9 @@
 import test_tabs { BoundingBox, BrowserTab, css, wait }
 import ../rules/laws { Law }
-import ../page_helpers { attribute, button, control, curve, open_still }
+import ../rules/samples { cam_of }
+import ../page_helpers { attribute, build, button, control, curve, open_still, pick, set }
 
 with test_tabs
-
-fn set(tab: BrowserTab, label: Str, number: Int, chapter: Str = "flexing") {
-  tab.type(control(chapter, label), "{number}")
-}
-
-fn pick(tab: BrowserTab, law: Law, chapter: Str = "flexing") {
-  tab.click(button(chapter, law.label))
-}
-
-// The timing is the rise, the hold and the return.
-fn build(
-  tab: BrowserTab,
-  law: Law,
-  timing: (Int, Int, Int),
-  spring: Int,
-  rpm: Int,
-  chapter: Str = "flexing",
-) {
-  pick(tab, law, chapter)
-  set(tab, "Return", timing.2, chapter)
-  set(tab, "Hold", timing.1, chapter)
-  set(tab, "Rise", timing.0, chapter)
-  set(tab, "Spring stiffness", spring, chapter)
-  set(tab, "Machine speed", rpm, chapter)
-}
 
 fn summary(tab: BrowserTab, chart: Str = "flex") -> Text {
   tab.texts(css("#flexing .chart-{chart} .summary")).join("")
@@ -50,7 +26,7 @@ test "the chapter opens on a harmonic that rings, and the other laws ring more o
   }
 
   for (law, shake) in [(Law.parabolic, "0.381"), (:polynomial, "0.168"), (:cycloidal, "0.105")] {
-    pick(tab, law)
+    pick(tab, "flexing", law)
     expect summary(tab) == "shake: {shake} mm"
   }
 }
@@ -63,8 +39,8 @@ test "a lever can be lucky, and on a soft one the cycloid loses" {
     (:cycloidal, 30, "2.857"),
     (:harmonic, 30, "0.086"),
   ] {
-    pick(tab, law)
-    set(tab, "Lever frequency", lever)
+    pick(tab, "flexing", law)
+    set(tab, "flexing", "Lever frequency", lever)
     expect summary(tab) == "shake: {shake} mm"
   }
 }
@@ -84,16 +60,16 @@ fn follower(tab: BrowserTab, chapter: Str) -> List<Text> {
 
 test "a thrown follower is that of Your turn on any lever, and a stiffer spring calms its jaw" {
   tab = open_still()
-  set(tab, "Machine speed", 400, "challenge")
-  pick(tab, :cycloidal)
-  set(tab, "Machine speed", 400)
+  set(tab, "challenge", "Machine speed", 400)
+  pick(tab, "flexing", :cycloidal)
+  set(tab, "flexing", "Machine speed", 400)
   expect summary(tab, "height").starts_with("jumps by") and summary(tab) == "shake: 2.603 mm"
   for lever in [30, 120, 65] {
-    set(tab, "Lever frequency", lever)
+    set(tab, "flexing", "Lever frequency", lever)
     expect follower(tab, "flexing") == follower(tab, "challenge")
   }
 
-  set(tab, "Spring stiffness", 7)
+  set(tab, "flexing", "Spring stiffness", 7)
   expect summary(tab, "height") == "stays on the cam" and summary(tab) == "shake: 0.335 mm"
 }
 
@@ -105,11 +81,11 @@ fn arrows(tab: BrowserTab, chart: Str) -> List<(F64, Bool)> {
 
 test "the flex chart flags the force chart's impacts, for a ramp and for a bounce of two turns" {
   tab = open_still()
-  pick(tab, :ramp)
+  pick(tab, "flexing", :ramp)
   expect summary(tab) == "shake: 2.316 mm"
   expect arrows(tab, "flex") == arrows(tab, "force") and arrows(tab, "flex").size == 6
 
-  build(tab, :cycloidal, (30, 60, 120), 2, 800)
+  build(tab, "flexing", Machine(cam_of(:cycloidal, 30, 60, 120), 800, 2))
   expect tab.has_text(css("#flexing .bench-machine"), "Turn 1 of 2.")
   expect (summary(tab).split(' ').list()[1].to_float() else 0.0).is_near(80.0, 4.0)
   expect arrows(tab, "flex") == arrows(tab, "force") and arrows(tab, "flex").size == 2
@@ -117,7 +93,7 @@ test "the flex chart flags the force chart's impacts, for a ramp and for a bounc
 
 test "a hold of 0° still has its flex, but no shake" {
   tab = open_still()
-  set(tab, "Hold", 0)
+  set(tab, "flexing", "Hold", 0)
   expect summary(tab) == "no hold" and curve(tab, "#flexing .chart-flex").size == 720
 }
 
@@ -128,8 +104,8 @@ test "the sliders have their own ranges, and starting over resets them all" {
     expect tab.attribute(slider, "min") == least and tab.attribute(slider, "max") == most
   }
 
-  build(tab, :ramp, (40, 50, 60), 9, 700)
-  set(tab, "Lever frequency", 31)
+  build(tab, "flexing", Machine(cam_of(:ramp, 40, 50, 60), 700, 9))
+  set(tab, "flexing", "Lever frequency", 31)
   expect settings(tab) == "31 Hz, 9 N/mm, 700 rpm, 40°, 50°, 60°, 210°, Straight ramp"
   tab.click(button("flexing", "Start over"))
   expect settings(tab) == first_settings
@@ -137,15 +113,15 @@ test "the sliders have their own ranges, and starting over resets them all" {
 
 test "the machine from above is copied once, at 100 rpm or more, and the lever stays" {
   tab = open_still()
-  build(tab, :harmonic, (130, 60, 130), 6, 600, "challenge")
+  build(tab, "challenge", Machine(cam_of(:harmonic, 130, 60, 130), 600, 6))
   expect tab.has_text(css("#challenge"), "Ship it!") and settings(tab) == first_settings
   tab.click("Use my machine from above")
   expect summary(tab) == "shake: 0.229 mm"
-  set(tab, "Lever frequency", 30)
+  set(tab, "flexing", "Lever frequency", 30)
   expect summary(tab) == "shake: 11.603 mm"
 
-  set(tab, "Machine speed", 50, "challenge")
-  pick(tab, :parabolic, "challenge")
+  set(tab, "challenge", "Machine speed", 50)
+  pick(tab, "challenge", :parabolic)
   expect settings(tab) == "30 Hz, 6 N/mm, 600 rpm, 130°, 60°, 130°, 40°, Harmonic"
   tab.click("Use my machine from above")
   expect settings(tab) == "30 Hz, 6 N/mm, 100 rpm, 130°, 60°, 130°, 40°, Parabolic"
@@ -175,12 +151,12 @@ test "the close-up makes the opening shake plain on the narrowest phone" {
   expect marks(tab) == ["+0.5 mm", "seal at 20 mm", "−0.5 mm"]
   expect tab.bounding_boxes(css("#flexing .mark")).all(mark => mark.height >= 11.0)
 
-  set(tab, "Cam angle", 90)
+  set(tab, "flexing", "Cam angle", 90)
   above = middle(box(tab, ".window")) - middle(box(tab, ".jaw"))
   expect drawn_offset(tab).is_near(0.27, 0.002) and above > box(tab, ".jaw").height / 2.0
   expect tab.texts(css("#flexing .offset")) == ["jaw 0.270 mm above"]
 
-  set(tab, "Cam angle", 104)
+  set(tab, "flexing", "Cam angle", 104)
   below = middle(box(tab, ".jaw")) - middle(box(tab, ".window"))
   expect drawn_offset(tab).is_near(-0.228, 0.002) and below > box(tab, ".jaw").height / 2.0
   expect tab.texts(css("#flexing .offset")) == ["jaw 0.228 mm below"] and above + below >= 8.0
@@ -193,11 +169,11 @@ test "the close-up makes the opening shake plain on the narrowest phone" {
 test "the jaw stays in view through both holds of a long bounce, at one scale" {
   set_time_limit(180s)
   tab = open_still()
-  build(tab, :cycloidal, (30, 60, 120), 2, 800)
+  build(tab, "flexing", Machine(cam_of(:cycloidal, 30, 60, 120), 800, 2))
   var most = 0.0
   for turn in 0..2 {
     for degrees in 30..=90 {
-      set(tab, "Cam angle", 360 * turn + degrees)
+      set(tab, "flexing", "Cam angle", 360 * turn + degrees)
 
       // These are measured in one call, since each takes a trip to the browser.
       boxes = tab.bounding_boxes(css("#flexing :is(.window, .jaw, .mark)"))
@@ -238,7 +214,7 @@ fn misses_only_the_shake(tab: BrowserTab) -> Bool {
 
 test "the first order's winner shakes too much for the second" {
   tab = open_still()
-  build(tab, :harmonic, (130, 60, 130), 6, 600, "challenge")
+  build(tab, "challenge", Machine(cam_of(:harmonic, 130, 60, 130), 600, 6))
   tab.click("Use my machine from above")
   expect misses_only_the_shake(tab)
   expect tab.texts(css("#flexing .met")) == [
@@ -252,29 +228,29 @@ test "the first order's winner shakes too much for the second" {
 
 test "the second order goes by the worst of three levers, wherever the slider is" {
   tab = open_still()
-  build(tab, :cycloidal, (140, 60, 110), 6, 450)
+  build(tab, "flexing", Machine(cam_of(:cycloidal, 140, 60, 110), 450, 6))
   for lever in [65, 30] {
-    set(tab, "Lever frequency", lever)
+    set(tab, "flexing", "Lever frequency", lever)
     expect shakes(tab) == ["70 Hz 0.058 mm", "80 Hz 0.051 mm", "90 Hz 0.042 mm"]
     expect verdict(tab) == "Ship it!" and tab.count(css("#flexing .met")) == 6
   }
 
   expect tab.has_text(css("#challenge .checklist"), "Not yet")
 
-  pick(tab, :parabolic)
-  set(tab, "Lever frequency", 80)
+  pick(tab, "flexing", :parabolic)
+  set(tab, "flexing", "Lever frequency", 80)
   expect summary(tab) == "shake: 0.051 mm" and misses_only_the_shake(tab)
   expect shakes(tab) == ["70 Hz 0.211 mm", "80 Hz 0.051 mm", "90 Hz 0.169 mm"]
 
-  build(tab, :polynomial, (146, 60, 101), 7, 450)
+  build(tab, "flexing", Machine(cam_of(:polynomial, 146, 60, 101), 450, 7))
   expect verdict(tab) == "Ship it!"
 }
 
 test "a shake that's shown as 0.070 mm passes, and no hold fails" {
   tab = open_still()
-  build(tab, :polynomial, (139, 60, 100), 7, 470)
+  build(tab, "flexing", Machine(cam_of(:polynomial, 139, 60, 100), 470, 7))
   expect shakes(tab)[2] == "90 Hz 0.070 mm" and verdict(tab) == "Ship it!"
-  set(tab, "Hold", 0)
+  set(tab, "flexing", "Hold", 0)
   expect shakes(tab) == ["70 Hz no hold", "80 Hz no hold", "90 Hz no hold"]
   expect tab.count(css("#flexing .unmet .shakes")) == 1 and verdict(tab) == "Not yet"
 }
@@ -305,11 +281,11 @@ test "the figure fits, and its sliders stay put, for the longest and the shortes
   tab = open_still()
   widths = [340, 360, 390, 460, 500, 620, 800, 801, 860, 940, 1020, 1280]
   before = slider_places(tab, widths)
-  set(tab, "Lever frequency", 120)
-  for (timing, spring, rpm) in [
-    ((30, 160, 120), 2, 800), ((330, 0, 30), 24, 100), ((140, 60, 110), 6, 450),
+  set(tab, "flexing", "Lever frequency", 120)
+  for (rise, hold, fall, rpm, spring) in [
+    (30, 160, 120, 800, 2), (330, 0, 30, 100, 24), (140, 60, 110, 450, 6),
   ] {
-    build(tab, :cycloidal, timing, spring, rpm)
+    build(tab, "flexing", Machine(cam_of(:cycloidal, rise, hold, fall), rpm, spring))
     expect slider_places(tab, widths) == before
   }
 }
@@ -318,7 +294,7 @@ test "a throw that turns on the moment of a landing has the small print's height
   tab = open_still()
   (rpm, height, turns, shake) = each((749, "70.8", 2, 74.9), (739, "109.7", 4, 117.8))
   for chapter in ["flexing", "challenge"] {
-    build(tab, :harmonic, (31, 293, 31), 2, rpm, chapter)
+    build(tab, chapter, Machine(cam_of(:harmonic, 31, 293, 31), rpm, 2))
     expect tab.texts(css("#{chapter} .chart-height .summary")) == ["jumps by {height} mm"]
     expect tab.texts(css("#{chapter} .key-flight")) == ["The follower's flight, over {turns} turns"]
   }

@@ -1,6 +1,6 @@
 import test_tabs { BrowserTab, css }
 import ../rules/samples { AnyCam }
-import ../page_helpers { attribute, button, control, curve, open_still, passes }
+import ../page_helpers { attribute, button, control, curve, open_still, passes, phases }
 
 with test_tabs
 
@@ -17,12 +17,10 @@ test "the charts show the first cam's lift, speed and acceleration" {
   expect passes(acceleration, 22.5, 2.01) and passes(acceleration, 180.0, -1.13)
 }
 
-fn shares(tab: BrowserTab) -> List<Text> { tab.texts(css("#reshaping .timing b")) }
-
 test "halving the rise doubles the speed and quadruples the acceleration, until it's reset" {
   tab = open_still()
   tab.type(control("reshaping", "Rise"), "45")
-  expect shares(tab) == ["45°", "60°", "120°", "135°"]
+  expect phases(tab, "reshaping") == ["45°", "60°", "120°", "135°"]
   expect passes(curve(tab, "#reshaping .chart-speed"), 22.5, 320.0)
   expect passes(curve(tab, "#reshaping .chart-speed", pen: "ghost"), 45.0, 160.0)
   expect passes(curve(tab, "#reshaping .chart-acceleration"), 11.0, 8.04)
@@ -30,9 +28,9 @@ test "halving the rise doubles the speed and quadruples the acceleration, until 
     == ["Your 45° rise has 2× the speed of a 90° one, and 4× the acceleration."]
 
   tab.click("Reset the timing")
-  expect shares(tab) == ["90°", "60°", "120°", "90°"]
+  expect phases(tab, "reshaping") == ["90°", "60°", "120°", "90°"]
   tab.type(control("reshaping", "Hold"), "0")
-  expect shares(tab) == ["90°", "0°", "120°", "150°"]
+  expect phases(tab, "reshaping") == ["90°", "0°", "120°", "150°"]
 }
 
 test "a slide that goes too far and comes back leaves the other phases as they were" {
@@ -41,10 +39,10 @@ test "a slide that goes too far and comes back leaves the other phases as they w
   box = tab.bounding_box(rise)
   tab.point_at(rise, box.width - 2.0, box.height / 2.0)
   tab.pointer_down()
-  expect shares(tab) == ["330°", "0°", "30°", "0°"]
+  expect phases(tab, "reshaping") == ["330°", "0°", "30°", "0°"]
   tab.point_at(rise, 1.0, box.height / 2.0)
   tab.pointer_up()
-  expect shares(tab) == ["30°", "60°", "120°", "150°"]
+  expect phases(tab, "reshaping") == ["30°", "60°", "120°", "150°"]
 }
 
 test "a ramp's corners are flagged as impacts, and given no acceleration" {
@@ -74,7 +72,7 @@ test "a ramp's corners are flagged as impacts, and given no acceleration" {
 test "each nudge of a slider starts from the timing as it is now" {
   tab = open_still()
   for label in ["Rise", "Hold", "Return"] { tab.press_in(control("reshaping", label), "right") }
-  expect shares(tab) == ["91°", "61°", "121°", "87°"]
+  expect phases(tab, "reshaping") == ["91°", "61°", "121°", "87°"]
 }
 
 test "the dial, its knob, the shading and the playhead all agree about angles" {

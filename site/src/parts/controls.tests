@@ -1,5 +1,6 @@
 import test_tabs { BrowserTab, css, open_blank_tab, wait }
-import ../page_helpers { control }
+import ../page_helpers { control, phases, retime }
+import ../rules/samples { timing_of }
 
 with test_tabs
 
@@ -37,17 +38,14 @@ fn settings(tab: BrowserTab, chapter: Str) -> List<Text> { tab.texts(css("#{chap
 
 test "a swipe up from a track leaves the machine alone, and a tap then sets it" {
   tab = open_phone()
-  for (label, degrees) in [("Return", 100), ("Hold", 100), ("Rise", 130)] {
-    tab.type(control("challenge", label), "{degrees}")
-  }
-
+  retime(tab, "challenge", timing_of(130, 100, 100))
   for (label, along) in [("Rise", 0.75), ("Machine speed", 0.1)] {
     swipe(tab, control("challenge", label), along)
     expect settings(tab, "challenge") == ["130°", "100°", "100°", "30°", "4 N/mm", "600 rpm"]
   }
 
   tab.tap(control("challenge", "Rise"))
-  expect settings(tab, "challenge")[..4] == ["180°", "80°", "100°", "0°"]
+  expect phases(tab, "challenge") == ["180°", "80°", "100°", "0°"]
 }
 
 test "a swipe up from the rise's track leaves a guess answered" {
@@ -56,7 +54,7 @@ test "a swipe up from the rise's track leaves a guess answered" {
   wait(5s)
   swipe(tab, control("reshaping", "Rise"), 0.75)
   wait(1s)
-  expect settings(tab, "reshaping") == ["90°", "60°", "120°", "90°"]
+  expect phases(tab, "reshaping") == ["90°", "60°", "120°", "90°"]
   expect tab.has_text(css(".verdict"), "Contact fails at 317 rpm.")
   expect tab.has_text(css("#closing table"), "317 rpm")
 }
@@ -113,10 +111,10 @@ test "a sideways drag is followed before the finger lifts, and what it squeezes 
   rise = control("challenge", "Rise")
   (_, y) = touch(tab, rise, 0.5)
   tab.finger_move(rise, tab.bounding_box(rise).width + 10.0, y)
-  expect settings(tab, "challenge")[..4] == ["330°", "0°", "30°", "0°"]
+  expect phases(tab, "challenge") == ["330°", "0°", "30°", "0°"]
   tab.finger_move(rise, -10.0, y - 60.0)
   tab.finger_up()
-  expect settings(tab, "challenge")[..4] == ["30°", "60°", "120°", "150°"]
+  expect phases(tab, "challenge") == ["30°", "60°", "120°", "150°"]
 }
 
 test "a tap on the angle's track or thumb pauses its machine, and keys still work after a swipe" {

@@ -1,16 +1,10 @@
 import tasks
 import test_tabs { BrowserTab, css, wait }
-import ../page_helpers { button, control, open_still }
+import ../page_helpers { button, control, open_still, pick, set }
 
 with test_tabs
 
 const copy_button = "Copy the numbers"
-
-fn set(tab: BrowserTab, label: Str, number: Int) {
-  tab.type(control("challenge", label), "{number}")
-}
-
-fn pick(tab: BrowserTab, law: Str) { tab.click(button("challenge", law)) }
 
 fn notice(tab: BrowserTab) -> Text { tab.texts(css("#challenge .copy [role='status']")).join("") }
 
@@ -22,7 +16,7 @@ fn copied_rows(tab: BrowserTab, angles: [Int]) -> List<Text> {
 
 test "the table has its headings, and then a row for each degree" {
   tab = open_still()
-  set(tab, "Machine speed", 300)
+  set(tab, "challenge", "Machine speed", 300)
   expect notice(tab) == "" and tab.copied() is none
   tab.click(copy_button)
   expect notice(tab) == "Copied."
@@ -45,8 +39,8 @@ test "the table has its headings, and then a row for each degree" {
 
 test "where the acceleration steps, a row has the value just after" {
   tab = open_still()
-  set(tab, "Machine speed", 300)
-  pick(tab, "Harmonic")
+  set(tab, "challenge", "Machine speed", 300)
+  pick(tab, "challenge", :harmonic)
   tab.click(copy_button)
   expect copied_rows(tab, [0, 89, 90, 150]) == [
     "0, 0.000, 0.0, 39.48, 119.0",
@@ -56,7 +50,7 @@ test "where the acceleration steps, a row has the value just after" {
   ]
 
   // The ticket has 9.560, give or take one. It's 9.56049, which a law's millionths make 9.5605.
-  pick(tab, "Parabolic")
+  pick(tab, "challenge", :parabolic)
   tab.click(copy_button)
   expect copied_rows(tab, [44, 45])
     == ["44, 9.561, 782.2, 32.00, 142.2", "45, 10.000, 800.0, -32.00, 16.0"]
@@ -64,10 +58,10 @@ test "where the acceleration steps, a row has the value just after" {
 
 test "a bounce of two turns is copied whole, with a row flagged for each arrow on the chart" {
   tab = open_still()
-  set(tab, "Rise", 30)
-  set(tab, "Spring stiffness", 2)
-  set(tab, "Machine speed", 800)
-  set(tab, "Cam angle", 400)
+  set(tab, "challenge", "Rise", 30)
+  set(tab, "challenge", "Spring stiffness", 2)
+  set(tab, "challenge", "Machine speed", 800)
+  set(tab, "challenge", "Cam angle", 400)
   tab.click(copy_button)
   table = tab.copied() else ""
   expect table.lines().size == 721 and tab.count(css("#challenge .impact")) == 2
@@ -78,15 +72,15 @@ test "a bounce of two turns is copied whole, with a row flagged for each arrow o
 
 test "a new machine isn't copied until the next press, which changes no setting" {
   tab = open_still()
-  set(tab, "Spring stiffness", 16)
+  set(tab, "challenge", "Spring stiffness", 16)
   tab.click(copy_button)
   expect copied_rows(tab, [45]) == ["45, 10.000, 1600.0, 0.00, 320.0"] and notice(tab) == "Copied."
 
   first = tab.copied()
-  pick(tab, "Harmonic")
-  set(tab, "Rise", 130)
-  set(tab, "Return", 130)
-  set(tab, "Spring stiffness", 6)
+  pick(tab, "challenge", :harmonic)
+  set(tab, "challenge", "Rise", 130)
+  set(tab, "challenge", "Return", 130)
+  set(tab, "challenge", "Spring stiffness", 6)
   expect notice(tab) == "" and tab.copied() == first and tab.is_visible("Ship it!")
 
   tab.click(copy_button)
@@ -100,10 +94,10 @@ test "a new machine isn't copied until the next press, which changes no setting"
 test "the keyboard copies from 0°, and a paused machine stays where it is" {
   tab = open_still()
   tab.click(control("challenge", "Play"))
-  pick(tab, "3-4-5 polynomial")
-  set(tab, "Machine speed", 10)
+  pick(tab, "challenge", :polynomial)
+  set(tab, "challenge", "Machine speed", 10)
   tab.click(control("challenge", "Pause"))
-  set(tab, "Cam angle", 200)
+  set(tab, "challenge", "Cam angle", 200)
   for _ in 0..12 { tab.press("tab") }
   expect tab.is_focused(copy_button)
 
@@ -131,18 +125,18 @@ test "the message goes for good when any setting changes, and only then" {
   ] {
     tab.click(copy_button)
     expect notice(tab) == "Copied."
-    set(tab, label, usual + 1)
+    set(tab, "challenge", label, usual + 1)
     expect notice(tab) == ""
-    set(tab, label, usual)
+    set(tab, "challenge", label, usual)
     expect notice(tab) == ""
   }
 
   tab.click(copy_button)
-  pick(tab, "Cycloidal")
+  pick(tab, "challenge", :cycloidal)
   tab.click(button("challenge", "Start over"))
-  set(tab, "Cam angle", 10)
+  set(tab, "challenge", "Cam angle", 10)
   expect notice(tab) == "Copied."
-  pick(tab, "Harmonic")
+  pick(tab, "challenge", :harmonic)
   expect notice(tab) == ""
 }
 
@@ -170,7 +164,7 @@ fn control_places(tab: BrowserTab) -> List<List<(F64, F64, F64, F64)>> {
 
 test "a refusal is said beside the button, and moves no control" with Copier = Refusing {} {
   tab = open_still()
-  set(tab, "Machine speed", 300)
+  set(tab, "challenge", "Machine speed", 300)
   before = control_places(tab)
   tab.click(copy_button)
   expect notice(tab) == "This browser wouldn't copy it." and not tab.is_visible("Copied.")
@@ -179,7 +173,7 @@ test "a refusal is said beside the button, and moves no control" with Copier = R
   (pressed, said) = (tab.bounding_box(copy_button), tab.bounding_box(css("#challenge .copy p")))
   expect said.x > pressed.x + pressed.width and (said.y - pressed.y).abs() < pressed.height
 
-  set(tab, "Machine speed", 301)
+  set(tab, "challenge", "Machine speed", 301)
   expect notice(tab) == ""
 }
 
@@ -201,7 +195,7 @@ test "each press is answered afresh, unless the machine changes first" with Copi
     () => {
       _ = tasks.sleep(500ms)
       expect notice(tab) == ""
-      set(tab, "Machine speed", 300)
+      set(tab, "challenge", "Machine speed", 300)
     },
   )
   wait(2s)

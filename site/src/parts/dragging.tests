@@ -1,11 +1,10 @@
 import test_tabs { BoundingBox, BrowserTab, css, open_blank_tab }
-import ../page_helpers { control, curve, open_still, passes, points }
+import ../page_helpers { curve, open_still, passes, phases, points, retime }
+import ../rules/samples { timing_of }
 
 with test_tabs
 
 fn dial() -> Text { css(".dial") }
-
-fn phases(tab: BrowserTab) -> List<Text> { tab.texts(css("#reshaping .timing b")) }
 
 // A point on the dial at this angle, in pixels from its corner.
 fn on_dial(tab: BrowserTab, degrees: F64) -> (F64, F64) {
@@ -27,8 +26,8 @@ test "dragging the rise redraws the cam and both charts before it's let go" {
   tab = open_still()
   take_knob(tab, ".dial .knob.phase-rise")
   swing_to(tab, 60.0)
-  expect phases(tab) == ["60°", "60°", "120°", "120°"]
-  expect tab.texts(css(".dial text")) == phases(tab)
+  expect phases(tab, "reshaping") == ["60°", "60°", "120°", "120°"]
+  expect tab.texts(css(".dial text")) == phases(tab, "reshaping")
   half_way = points(tab, ".dial .cam")[60]
   expect half_way.x.hypot(half_way.y).is_near(52.0, 0.01)
   expect passes(curve(tab, "#reshaping .chart-speed"), 30.0, 240.0)
@@ -36,7 +35,7 @@ test "dragging the rise redraws the cam and both charts before it's let go" {
 
   tab.pointer_up()
   swing_to(tab, 100.0)
-  expect phases(tab)[0] == "60°"
+  expect phases(tab, "reshaping")[0] == "60°"
 }
 
 test "a knob that's dragged past the top stays at its limit" {
@@ -44,11 +43,11 @@ test "a knob that's dragged past the top stays at its limit" {
   take_knob(tab, ".dial .knob.phase-rise")
   for degrees in [40.0, 5.0, 340.0] { swing_to(tab, degrees) }
   tab.pointer_up()
-  expect phases(tab) == ["30°", "60°", "120°", "150°"]
+  expect phases(tab, "reshaping") == ["30°", "60°", "120°", "150°"]
 
   take_knob(tab, ".dial .knob.phase-fall")
   for degrees in [300.0, 355.0, 20.0] { swing_to(tab, degrees) }
-  expect phases(tab) == ["30°", "60°", "270°", "0°"]
+  expect phases(tab, "reshaping") == ["30°", "60°", "270°", "0°"]
 }
 
 test "on the charts, squeezed phases spring back, and a hold of nothing can be opened again" {
@@ -57,16 +56,16 @@ test "on the charts, squeezed phases spring back, and a hold of nothing can be o
   width = tab.bounding_box(track).width
   take_knob(tab, "#reshaping .knobs .phase-rise")
   tab.point_at(track, width + 20.0, 10.0)
-  expect phases(tab) == ["330°", "0°", "30°", "0°"]
+  expect phases(tab, "reshaping") == ["330°", "0°", "30°", "0°"]
   tab.point_at(track, width / 3.0, 10.0)
   tab.pointer_up()
-  expect phases(tab) == ["120°", "60°", "120°", "60°"]
+  expect phases(tab, "reshaping") == ["120°", "60°", "120°", "60°"]
 
   for (x, hold) in [(0.0, "0°"), (width / 2.0, "60°")] {
     take_knob(tab, "#reshaping .knobs .phase-hold")
     tab.point_at(track, x, 10.0)
     tab.pointer_up()
-    expect phases(tab)[..2] == ["120°", hold]
+    expect phases(tab, "reshaping")[..2] == ["120°", hold]
   }
 }
 
@@ -78,9 +77,9 @@ test "a touch that's interrupted puts the timing back" {
   tab.finger_down(css(".dial .knob.phase-rise"), 16.0, 16.0)
   (x, y) = on_dial(tab, 45.0)
   tab.finger_move(dial(), x, y)
-  expect phases(tab)[0] == "45°"
+  expect phases(tab, "reshaping")[0] == "45°"
   tab.cancel_touch()
-  expect phases(tab) == ["90°", "60°", "120°", "90°"]
+  expect phases(tab, "reshaping") == ["90°", "60°", "120°", "90°"]
 }
 
 // A knob is round, and has a ring of 3 pixels that hides what's behind it too.
@@ -111,10 +110,7 @@ test "no knob covers a name at any width, and a wide figure has all four" {
   set_time_limit(120s)
   tab = open_still()
   (rise, hold, fall) = each((90, 60, 120), (55, 55, 70), (60, 0, 245))
-  for (label, degrees) in [("Rise", rise), ("Hold", hold), ("Return", fall)] {
-    tab.type(control("reshaping", label), "{degrees}")
-  }
-
+  retime(tab, "reshaping", timing_of(rise, hold, fall))
   for width in List.filled_by(20, i => 340 + 8 * i) + [600, 801, 1280] {
     tab.resize(width, 800)
     expect covered_names(tab) == 0

@@ -1,14 +1,10 @@
 import test_tabs { BoundingBox, BrowserTab, css }
-import ../page_helpers { attribute, button, control, curve, open_still, points }
-import ../rules/laws { Law }
+import ../page_helpers { attribute, build, button, control, curve, open_still, points, set }
+import ../rules/contact { Rpm, Stiffness }
 import ../rules/machines { Machine }
 import ../rules/samples { cam_of }
 
 with test_tabs
-
-fn set(tab: BrowserTab, label: Str, number: Int) {
-  tab.type(control("challenge", label), "{number}")
-}
 
 fn box(tab: BrowserTab, part: Str) -> BoundingBox { tab.bounding_box(css("#challenge {part}")) }
 
@@ -30,10 +26,10 @@ fn tip_height(tab: BrowserTab) -> F64 {
 
 test "a throw past 50 mm is drawn all the way up, at one scale" {
   tab = open_still()
-  set(tab, "Rise", 45)
+  set(tab, "challenge", "Rise", 45)
   scale = cam_scale(tab)
   for (degrees, height) in [(80, 52.0), (100, 60.2), (160, 58.2), (127, 64.3)] {
-    set(tab, "Cam angle", degrees)
+    set(tab, "challenge", "Cam angle", degrees)
     expect tip_height(tab).is_near(height, 0.1) and cam_scale(tab).is_near(scale, 0.001)
   }
 
@@ -47,13 +43,8 @@ fn is_inside(inner: BoundingBox, outer: BoundingBox) -> Bool {
     and bottom(inner) <= bottom(outer)
 }
 
-// Sets up "Your turn" with the standard hold and return.
-fn build(tab: BrowserTab, law: Law, rise: Int, rpm: Int, spring: Int) -> Machine {
-  tab.click(button("challenge", law.label))
-  set(tab, "Rise", rise)
-  set(tab, "Machine speed", rpm)
-  set(tab, "Spring stiffness", spring)
-  Machine(cam_of(law, rise, 60, 120), rpm, spring)
+fn steep_cycloid(rpm: Rpm, spring: Stiffness) -> Machine {
+  Machine(cam_of(:cycloidal, 30, 60, 120), rpm, spring)
 }
 
 fn height_at(machine: Machine, degrees: Int) -> F64 {
@@ -68,28 +59,30 @@ fn highest_angle(machine: Machine) -> Int {
 }
 
 // These go from no jump at all to the highest throw, with two on either side of 50 mm.
-const throws: List<(Law, Int, Int, Int)> = [
-  (:harmonic, 90, 100, 4),
-  (:cycloidal, 30, 770, 24),
-  (:cycloidal, 30, 800, 24),
-  (:ramp, 30, 800, 2),
-  (:polynomial, 40, 700, 3),
-  (:cycloidal, 30, 800, 2),
-]
+fn throws() -> List<Machine> {
+  [
+    Machine(cam_of(:harmonic, 90, 60, 120), 100, 4),
+    steep_cycloid(770, 24),
+    steep_cycloid(800, 24),
+    Machine(cam_of(:ramp, 30, 60, 120), 800, 2),
+    Machine(cam_of(:polynomial, 40, 60, 120), 700, 3),
+    steep_cycloid(800, 2),
+  ]
+}
 
 test "the picture shows the follower where its chart does, with room for its spring" {
   set_time_limit(120s)
   tab = open_still()
   (usual_box, usual_scale) = (box(tab, ".rig"), cam_scale(tab))
-  (law, rise, rpm, spring) = throws[each(0..throws.size)]
-  machine = build(tab, law, rise, rpm, spring)
+  machine = throws()[each(0..throws().size)]
+  build(tab, "challenge", machine)
   chart = "#challenge .chart-height"
   charted = curve(tab, chart) + curve(tab, chart, pen: "flight")
   (scale, highest) = (cam_scale(tab), highest_angle(machine))
   expect scale.is_near(usual_scale, 0.001) == (height_at(machine, highest) <= 50.0)
 
   for degrees in List.filled_by(2 * machine.turns(), i => 180 * i) + [highest] {
-    set(tab, "Cam angle", degrees)
+    set(tab, "challenge", "Cam angle", degrees)
     height = tip_height(tab)
     expect height.is_near(height_at(machine, degrees), 0.02)
       and cam_scale(tab).is_near(scale, 0.001)
@@ -114,8 +107,8 @@ test "the highest throw fits the same box, and starting over brings the cam's si
   usual_scale = box(tab, ".rig").width / 152.0
   expect cam_scale(tab).is_near(usual_scale, 0.001)
 
-  _ = build(tab, :cycloidal, 30, 800, 2)
-  set(tab, "Cam angle", 360)
+  build(tab, "challenge", steep_cycloid(800, 2))
+  set(tab, "challenge", "Cam angle", 360)
   expect tip_height(tab).is_near(131.6, 0.1) and cam_scale(tab) < usual_scale * 0.6
   tab.click(button("challenge", "Start over"))
   expect cam_scale(tab).is_near(usual_scale, 0.001)
@@ -131,8 +124,8 @@ fn has_open_coils(tab: BrowserTab) -> Bool {
 
 test "the stiffest spring isn't squeezed solid at the top of its throw" {
   tab = open_still()
-  _ = build(tab, :cycloidal, 30, 800, 24)
-  set(tab, "Cam angle", 70)
+  build(tab, "challenge", steep_cycloid(800, 24))
+  set(tab, "challenge", "Cam angle", 70)
   expect has_open_coils(tab)
 }
 
@@ -141,10 +134,11 @@ test "every spring keeps its coils apart, and has as many at the top of its thro
   tab = open_still()
   for spring in [2, 4, 8, 12, 16, 20, 24] {
     for rpm in [500, 770] {
-      machine = build(tab, :cycloidal, 30, rpm, spring)
-      set(tab, "Cam angle", 0)
+      machine = steep_cycloid(rpm, spring)
+      build(tab, "challenge", machine)
+      set(tab, "challenge", "Cam angle", 0)
       bends = points(tab, "#challenge .spring").size
-      set(tab, "Cam angle", highest_angle(machine))
+      set(tab, "challenge", "Cam angle", highest_angle(machine))
       expect has_open_coils(tab) and points(tab, "#challenge .spring").size == bends
     }
   }
@@ -161,8 +155,8 @@ fn has_readable_label(tab: BrowserTab, parent: Str) -> Bool {
 test "the label of a high throw can be read on the narrowest phone" {
   tab = open_still()
   tab.resize(340, 800)
-  _ = build(tab, :cycloidal, 30, 800, 2)
-  set(tab, "Cam angle", 360)
+  build(tab, "challenge", steep_cycloid(800, 2))
+  set(tab, "challenge", "Cam angle", 360)
   expect tab.texts(css("#challenge .gap-size")) == ["131.6 mm of air"]
   expect has_readable_label(tab, "#challenge")
 }
@@ -176,7 +170,9 @@ test "every figure's label can be read, at any width and any zoom" {
 
   // Its top is nearest the picture's at 50 mm, and it's longest at the highest throw.
   (rpm, spring) = each((770, 24), (800, 2))
-  set(tab, "Cam angle", highest_angle(build(tab, :cycloidal, 30, rpm, spring)))
+  machine = steep_cycloid(rpm, spring)
+  build(tab, "challenge", machine)
+  set(tab, "challenge", "Cam angle", highest_angle(machine))
   tab.click("Use my machine from above")
   tab.type(control("flexing", "Cam angle"), tab.value(control("challenge", "Cam angle")))
   figures = ["#fast", ".law-ramp", "#guessing", "#stiffening", "#challenge", "#flexing"]
@@ -204,7 +200,7 @@ fn slider_places(tab: BrowserTab, widths: [Int]) -> List<List<F64>> {
 test "no slider moves on a tablet when a throw grows to two turns" {
   tab = open_still()
   before = slider_places(tab, [820])
-  _ = build(tab, :cycloidal, 30, 800, 2)
+  build(tab, "challenge", steep_cycloid(800, 2))
   expect slider_places(tab, [820]) == before
 }
 
@@ -213,8 +209,8 @@ test "the sliders stay where they are for any throw, at any width" {
   tab = open_still()
   widths = List.filled_by(17, i => 340 + 40 * i)
   before = slider_places(tab, widths)
-  for (law, rise, rpm, spring) in [throws[0], throws[3], throws[5]] {
-    _ = build(tab, law, rise, rpm, spring)
+  for throw in [0, 3, 5] {
+    build(tab, "challenge", throws()[throw])
     expect slider_places(tab, widths) == before
   }
 }

@@ -2,16 +2,20 @@
 import ./cams { Cam }
 import ./laws { Law }
 import ./machines { Machine }
-import ./timing { Dwell, Stroke, full_turn, shortest_stroke }
+import ./timing { Dwell, Stroke, Timing, full_turn, shortest_stroke }
 
-pub fn cam_of(law: Law, rise: Stroke, hold: Dwell, fall: Stroke) -> Cam {
+pub fn timing_of(rise: Stroke, hold: Dwell, fall: Stroke) -> Timing {
   require rise + hold + fall <= full_turn
 
   // Each phase grows from its shortest, so none has to give way to another.
   shortest = timing.usual.resized(:rise, 0).resized(:hold, 0).resized(:fall, 0)
   shares = shortest.resized(:rise, rise).resized(:hold, hold).resized(:fall, fall)
   expect (shares.rise, shares.hold, shares.fall) == (rise, hold, fall)
-  Cam { law, timing: shares }
+  shares
+}
+
+pub fn cam_of(law: Law, rise: Stroke, hold: Dwell, fall: Stroke) -> Cam {
+  Cam { law, timing: timing_of(rise, hold, fall) }
 }
 
 // The degrees that are left once both strokes have their shortest.
