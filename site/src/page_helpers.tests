@@ -1,5 +1,5 @@
 // What the page tests share: opening the page, working its controls, and reading it back.
-import test_tabs { BrowserTab, css, open_blank_tab }
+import test_tabs { BoundingBox, BrowserTab, css, open_blank_tab, wait }
 import ./drawing/outline { Point }
 import ./rules/laws { Law }
 import ./rules/machines { Machine }
@@ -9,6 +9,16 @@ import ./rules/timing { Timing }
 pub fn open_still() -> BrowserTab {
   tab = open_blank_tab()
   tab.set_reduced_motion(true)
+  tab.visit("/")
+  tab
+}
+
+// The same, on a touch screen.
+pub fn open_touch_screen(width: Int, height: Int) -> BrowserTab {
+  tab = open_blank_tab()
+  tab.add_touch_screen()
+  tab.set_reduced_motion(true)
+  tab.resize(width, height)
   tab.visit("/")
   tab
 }
@@ -46,9 +56,58 @@ pub fn build(tab: BrowserTab, chapter: Str, machine: Machine) {
   set(tab, chapter, "Machine speed", machine.rpm)
 }
 
+// Waits until the usual cam's guess has been answered.
+pub fn run_up(tab: BrowserTab) {
+  tab.click("Run it up")
+  wait(3s)
+}
+
+// What each of a chapter's sliders shows, and then its law if it has a picker.
+pub fn settings(tab: BrowserTab, chapter: Str) -> Text {
+  tab.texts(css("#{chapter} :is(.slider b, [aria-pressed='true'])")).join(", ")
+}
+
 // The rise, the hold, the return and the rest, as the sliders show them.
 pub fn phases(tab: BrowserTab, chapter: Str) -> List<Text> {
   tab.texts(css("#{chapter} .timing b"))
+}
+
+// What a chapter says of its order or its guess.
+pub fn verdict(tab: BrowserTab, chapter: Str) -> Text {
+  tab.texts(css("#{chapter} :is(.checklist p, .verdict)")).join("")
+}
+
+// The words beside a chart's title.
+pub fn summary(tab: BrowserTab, chapter: Str, chart: Str) -> Text {
+  tab.texts(css("#{chapter} .chart-{chart} .summary")).join("")
+}
+
+// A column of the closing table, counting from 1.
+pub fn column(tab: BrowserTab, number: Int) -> List<Text> {
+  tab.texts(css("#closing tbody tr > :nth-child({number})"))
+}
+
+pub fn box(tab: BrowserTab, chapter: Str, part: Str) -> BoundingBox {
+  tab.bounding_box(css("#{chapter} {part}"))
+}
+
+// Where each control of an order's chapter is, from the chapter's top, at each of these widths.
+// Nothing may spill on the way.
+pub fn control_places(
+  tab: BrowserTab,
+  chapter: Str,
+  widths: [Int],
+) -> List<List<(F64, F64, F64, F64)>> {
+  widths.map(width => {
+    tab.resize(width, 800)
+    for part in ["html", "#{chapter} .checklist", "#{chapter} :is(.copy, .close-up)"] {
+      expect not tab.overflows_horizontally(css(part))
+    }
+
+    top = tab.bounding_box(css("#{chapter}")).y
+    tab.bounding_boxes(css("#{chapter} :is(input, button, summary)"))
+      .map(place => (place.x, (place.y - top).round_to(1), place.width, place.height))
+  })
 }
 
 pub fn attribute(tab: BrowserTab, selector: Str, name: Str) -> Text {
@@ -69,7 +128,7 @@ pub fn curve(tab: BrowserTab, chart: Str, pen: Str = "main") -> List<Point> {
   frame = tab.bounding_box(css("{chart} svg"))
   labels = tab.texts(css("{chart} .tick")).filter_map(label => label.to_float())
   depths = tab.bounding_boxes(css("{chart} .tick"))
-    .map(box => (box.y + box.height / 2.0 - frame.y) / frame.height * 100.0)
+    .map(tick => (tick.y + tick.height / 2.0 - frame.y) / frame.height * 100.0)
   last = labels.size - 1
   slope = (labels[last] - labels[0]) / (depths[last] - depths[0])
   points(tab, "{chart} .line-{pen}")

@@ -1,22 +1,22 @@
 import test_tabs { BrowserTab, css }
-import ../page_helpers { attribute, build, button, control, curve, open_still, set }
+import ../page_helpers {
+  attribute, build, button, control, curve, open_still, set, settings, summary, verdict,
+}
 import ../rules/samples { cam_of }
 
 with test_tabs
-
-fn verdict(tab: BrowserTab) -> Text { tab.texts(css("#challenge .checklist p")).join("") }
 
 test "a stiff spring isn't enough, but longer strokes fill the order" {
   tab = open_still()
   expect tab.texts(css("#challenge .unmet")) == ["Never jumps", "Peak of 280 N or less"]
   tab.type(control("challenge", "Spring stiffness"), "16")
   expect tab.texts(css("#challenge .unmet")) == ["Peak of 280 N or less"]
-    and verdict(tab) == "Not yet"
+    and verdict(tab, "challenge") == "Not yet"
 
   tab.click(button("challenge", "Harmonic"))
   tab.type(control("challenge", "Rise"), "120")
   tab.type(control("challenge", "Spring stiffness"), "6")
-  expect tab.count(css("#challenge .met")) == 5 and verdict(tab) == "Ship it!"
+  expect tab.count(css("#challenge .met")) == 5 and verdict(tab, "challenge") == "Ship it!"
 
   // The rise starts with 60 N of spring, and 2 kg × π²/2 × 0.02 m × 30² = 177.7 N of inertia.
   expect tab.texts(css("#challenge .summary")) == ["stays on the cam", "peak: 238 N"]
@@ -25,16 +25,15 @@ test "a stiff spring isn't enough, but longer strokes fill the order" {
   tab.type(control("challenge", "Machine speed"), "500")
   expect tab.texts(css("#challenge .unmet")) == ["600 rpm or more"]
   tab.click(button("challenge", "Start over"))
-  expect tab.texts(css("#challenge .slider b"))
-    == ["90°", "60°", "120°", "90°", "4 N/mm", "600 rpm"]
+  expect settings(tab, "challenge") == "90°, 60°, 120°, 90°, 4 N/mm, 600 rpm, Cycloidal"
 }
 
 test "the figure opens on a jump of 11.3 mm, and its first mark comes at 317 rpm" {
   tab = open_still()
-  summary = css("#challenge .chart-height .summary")
-  expect tab.texts(summary) == ["jumps by 11.3 mm"]
+  expect summary(tab, "challenge", "height") == "jumps by 11.3 mm"
   tab.type(control("challenge", "Machine speed"), "316")
-  expect tab.texts(summary) == ["stays on the cam"] and tab.count(css("#challenge .lost")) == 0
+  expect summary(tab, "challenge", "height") == "stays on the cam"
+    and tab.count(css("#challenge .lost")) == 0
   tab.type(control("challenge", "Machine speed"), "317")
   expect tab.count(css("#challenge .lost")) == 3
 }
@@ -46,11 +45,12 @@ test "the checklist and the chart agree at the edge of the load limit" {
   tab.type(control("challenge", "Rise"), "117")
   tab.type(control("challenge", "Spring stiffness"), "9")
   tab.type(control("challenge", "Machine speed"), "604")
-  peak = css("#challenge .chart-force .summary")
-  expect tab.texts(peak) == ["peak: 280 N"] and verdict(tab) == "Ship it!"
+  expect summary(tab, "challenge", "force") == "peak: 280 N"
+    and verdict(tab, "challenge") == "Ship it!"
 
   tab.type(control("challenge", "Machine speed"), "605")
-  expect tab.texts(peak) == ["peak: 281 N"] and verdict(tab) == "Not yet"
+  expect summary(tab, "challenge", "force") == "peak: 281 N"
+    and verdict(tab, "challenge") == "Not yet"
   expect tab.texts(css("#challenge .unmet")) == ["Peak of 280 N or less"]
 }
 

@@ -2,13 +2,9 @@ import test_tabs { BrowserTab, css, wait }
 import ../rules/laws { Law }
 import ../rules/machines { Machine }
 import ../rules/samples { cam_of }
-import ../page_helpers { control, open_still }
+import ../page_helpers { column, control, open_still, run_up }
 
 with test_tabs
-
-fn column(tab: BrowserTab, number: Int) -> List<Text> {
-  tab.texts(css("#closing tbody tr > :nth-child({number})"))
-}
 
 // The peaks are the handbooks' factors times 160 mm/s and 1.28 m/s².
 test "the table compares the laws on the reader's timing, and keeps the answer until it's earned" {
@@ -67,11 +63,6 @@ test "each column that can be sorted goes by what it shows, both up and down" {
 const usual_order: List<Text> = [
   "Straight ramp", "Parabolic", "Harmonic", "3-4-5 polynomial", "Cycloidal",
 ]
-
-fn run_up(tab: BrowserTab) {
-  tab.click("Run it up")
-  wait(3s)
-}
 
 test "the jump speeds don't sort while they're hidden, and sort again when they return" {
   tab = open_still()

@@ -1,5 +1,5 @@
 import test_tabs { BrowserTab, css, wait }
-import ../page_helpers { attribute, button, control, curve, open_still, passes, points }
+import ../page_helpers { attribute, control, curve, open_still, passes, points, verdict }
 
 with test_tabs
 
@@ -35,19 +35,17 @@ test "contact is marked as lost just where the cam would have to pull" {
 
 const question = "At what speed will your follower leave the cam?"
 
-fn verdict(tab: BrowserTab) -> Text { tab.texts(css("#guessing .verdict")).join("") }
-
 // A 90° parabola jumps once 2 kg × 1.28 m × (rpm / 60)² passes 80 N, which is at 335.4 rpm.
 test "the reader guesses, the machine runs up, and the answer is where the marks begin" {
   tab = open_still()
   tab.click(css(".law-parabolic"))
-  expect verdict(tab) == question
+  expect verdict(tab, "guessing") == question
   tab.type("Your guess", "405")
   tab.double_click("Run it up")
   wait(1s)
-  expect verdict(tab) == "Still in contact…" and tab.count(css(".pin.answer")) == 0
+  expect verdict(tab, "guessing") == "Still in contact…" and tab.count(css(".pin.answer")) == 0
   wait(4s)
-  expect verdict(tab) == "Contact fails at 336 rpm. Your guess of 405 was 69 too high."
+  expect verdict(tab, "guessing") == "Contact fails at 336 rpm. Your guess of 405 was 69 too high."
   expect attribute(tab, ".pin.guess", "style").contains("50%")
   expect attribute(tab, ".pin.answer", "style").contains("41.3%")
 
@@ -60,7 +58,7 @@ test "the reader guesses, the machine runs up, and the answer is where the marks
   expect tab.count(css("#guessing .lost")) == 3
 
   tab.click("Guess again")
-  expect verdict(tab) == question and tab.count(css("#guessing .lost")) == 0
+  expect verdict(tab, "guessing") == question and tab.count(css("#guessing .lost")) == 0
 }
 
 test "reshaping the cam in the middle of a run asks for a new guess" {
@@ -69,7 +67,7 @@ test "reshaping the cam in the middle of a run asks for a new guess" {
   wait(500ms)
   tab.type(control("reshaping", "Rise"), "30")
   wait(5s)
-  expect verdict(tab) == question and tab.count(css("#guessing .lost")) == 0
+  expect verdict(tab, "guessing") == question and tab.count(css("#guessing .lost")) == 0
 }
 
 test "taking the slider stops the run" {
@@ -78,7 +76,7 @@ test "taking the slider stops the run" {
   tab.type(control("guessing", "Machine speed"), "200")
   wait(2s)
   expect tab.value(control("guessing", "Machine speed")) == "200"
-  expect verdict(tab) == "Contact fails at 317 rpm."
+  expect verdict(tab, "guessing") == "Contact fails at 317 rpm."
 }
 
 test "the guess is about the cam as the reader left it" {
@@ -89,7 +87,7 @@ test "the guess is about the cam as the reader left it" {
   expect tab.has_text(css(".question"), "Cycloidal cam, rising in 45° and returning in 120°")
   tab.click("Just show me")
   wait(1s)
-  expect verdict(tab) == "Contact fails at 159 rpm."
+  expect verdict(tab, "guessing") == "Contact fails at 159 rpm."
 }
 
 // At 490 rpm the ramp lets go at 653 mm/s with 30 mm of squeeze. The follower is back in

@@ -1,5 +1,5 @@
 import test_tabs { BrowserTab, css, wait }
-import ../page_helpers { attribute, control, curve, open_still, passes }
+import ../page_helpers { attribute, column, control, curve, open_still, passes, run_up, settings }
 
 with test_tabs
 
@@ -49,17 +49,14 @@ test "a jump speed that the machine can't reach isn't given a number" {
   expect tab.texts(css(".gain .amount")) == ["over 800 rpm That's the machine's limit."]
 }
 
-fn jump_cells(tab: BrowserTab) -> List<Text> { tab.texts(css("#closing tbody tr > :nth-child(4)")) }
-
 fn are_hidden(tab: BrowserTab) -> Bool {
   tab.count(css("#stiffening figure")) == 0
-    and jump_cells(tab) == List<Text>.filled(5, "Guess first")
+    and column(tab, 4) == List<Text>.filled(5, "Guess first")
 }
 
 test "a reshaped cam's speeds wait for its own answer, and the spring and speed are kept" {
   tab = open_still()
-  tab.click("Run it up")
-  wait(3s)
+  run_up(tab)
   expect tab.has_text(css(".verdict"), "Contact fails at 317 rpm.")
   tab.type(control("stiffening", "Spring stiffness"), "16")
   tab.type(control("stiffening", "Machine speed"), "400")
@@ -73,8 +70,8 @@ test "a reshaped cam's speeds wait for its own answer, and the spring and speed 
 
   wait(200ms)
   expect tab.has_text(css(".verdict"), "Contact fails at 159 rpm.")
-  expect jump_cells(tab) == ["any speed", "168 rpm", "185 rpm", "167 rpm", "159 rpm"]
-  expect tab.texts(css("#stiffening .slider b")) == ["16 N/mm", "400 rpm"]
+  expect column(tab, 4) == ["any speed", "168 rpm", "185 rpm", "167 rpm", "159 rpm"]
+  expect settings(tab, "stiffening") == "16 N/mm, 400 rpm"
   expect tab.texts(css(".gain .amount")) == ["317 rpm 1.99× the first 159"]
 }
 
@@ -82,7 +79,7 @@ test "being shown the answer counts for only that round" {
   tab = open_still()
   tab.click("Just show me")
   wait(5s)
-  expect tab.texts(css(".gain .amount")) == ["317 rpm"] and jump_cells(tab)[4] == "317 rpm"
+  expect tab.texts(css(".gain .amount")) == ["317 rpm"] and column(tab, 4)[4] == "317 rpm"
   tab.click("Guess again")
   expect are_hidden(tab)
 }
@@ -96,6 +93,6 @@ test "showing it anyway lasts for the whole visit" {
     if press != "" { tab.click(press) }
     wait(pause)
     expect tab.texts(css(".gain .amount")) == ["212 rpm"]
-    expect jump_cells(tab) == ["any speed", "224 rpm", "247 rpm", "223 rpm", "212 rpm"]
+    expect column(tab, 4) == ["any speed", "224 rpm", "247 rpm", "223 rpm", "212 rpm"]
   }
 }

@@ -1,17 +1,8 @@
-import test_tabs { BrowserTab, css, open_blank_tab, wait }
-import ../page_helpers { control, phases, retime }
+import test_tabs { BrowserTab, css, wait }
+import ../page_helpers { control, open_touch_screen, phases, retime, settings }
 import ../rules/samples { timing_of }
 
 with test_tabs
-
-fn open_phone() -> BrowserTab {
-  tab = open_blank_tab()
-  tab.add_touch_screen()
-  tab.set_reduced_motion(true)
-  tab.resize(390, 844)
-  tab.visit("/")
-  tab
-}
 
 fn scrolled(tab: BrowserTab) -> F64 { -tab.bounding_box(css("html")).y }
 
@@ -34,14 +25,12 @@ fn swipe(tab: BrowserTab, slider: Str, along: F64, right: F64 = 0.0, down: F64 =
   expect (scrolled(tab) - before).abs() > 10.0
 }
 
-fn settings(tab: BrowserTab, chapter: Str) -> List<Text> { tab.texts(css("#{chapter} .slider b")) }
-
 test "a swipe up from a track leaves the machine alone, and a tap then sets it" {
-  tab = open_phone()
+  tab = open_touch_screen(390, 844)
   retime(tab, "challenge", timing_of(130, 100, 100))
   for (label, along) in [("Rise", 0.75), ("Machine speed", 0.1)] {
     swipe(tab, control("challenge", label), along)
-    expect settings(tab, "challenge") == ["130°", "100°", "100°", "30°", "4 N/mm", "600 rpm"]
+    expect settings(tab, "challenge") == "130°, 100°, 100°, 30°, 4 N/mm, 600 rpm, Cycloidal"
   }
 
   tab.tap(control("challenge", "Rise"))
@@ -49,7 +38,7 @@ test "a swipe up from a track leaves the machine alone, and a tap then sets it" 
 }
 
 test "a swipe up from the rise's track leaves a guess answered" {
-  tab = open_phone()
+  tab = open_touch_screen(390, 844)
   tab.tap("Run it up")
   wait(5s)
   swipe(tab, control("reshaping", "Rise"), 0.75)
@@ -76,7 +65,7 @@ fn all_sliders(tab: BrowserTab) -> List<Text> {
 // The swipe at 45° is one that the browser takes for a scroll and for a slide as well.
 test "no swipe that scrolls the page changes anything that it shows, from any slider" {
   set_time_limit(180s)
-  tab = open_phone()
+  tab = open_touch_screen(390, 844)
   (opener, along, right, down) = each(
     ("Show it anyway", 0.8, 0.0, -120.0),
     ("Just show me", 0.15, 20.0, 120.0),
@@ -95,7 +84,7 @@ test "no swipe that scrolls the page changes anything that it shows, from any sl
 }
 
 test "nor does a swipe pause a machine, or stop one that's running up to its answer" {
-  tab = open_phone()
+  tab = open_touch_screen(390, 844)
   tab.set_frame_rate(4)
   tab.tap(control("guessing", "Play"))
   tab.tap("Run it up")
@@ -103,11 +92,11 @@ test "nor does a swipe pause a machine, or stop one that's running up to its ans
   expect tab.texts(css(".verdict")) == ["Still in contact…"]
   expect tab.is_visible(control("guessing", "Pause"))
   wait(5s)
-  expect settings(tab, "guessing") == ["443 rpm"]
+  expect settings(tab, "guessing") == "443 rpm"
 }
 
 test "a sideways drag is followed before the finger lifts, and what it squeezes springs back" {
-  tab = open_phone()
+  tab = open_touch_screen(390, 844)
   rise = control("challenge", "Rise")
   (_, y) = touch(tab, rise, 0.5)
   tab.finger_move(rise, tab.bounding_box(rise).width + 10.0, y)
@@ -118,7 +107,7 @@ test "a sideways drag is followed before the finger lifts, and what it squeezes 
 }
 
 test "a tap on the angle's track or thumb pauses its machine, and keys still work after a swipe" {
-  tab = open_phone()
+  tab = open_touch_screen(390, 844)
   tab.set_frame_rate(4)
   angle = control("challenge", "Cam angle")
   for _ in 0..2 {

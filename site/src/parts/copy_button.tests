@@ -1,6 +1,6 @@
 import tasks
 import test_tabs { BrowserTab, css, wait }
-import ../page_helpers { button, control, open_still, pick, set }
+import ../page_helpers { button, control, control_places, open_still, pick, set, settings }
 
 with test_tabs
 
@@ -87,8 +87,7 @@ test "a new machine isn't copied until the next press, which changes no setting"
   expect copied_rows(tab, [0, 65])
     == ["0, 0.000, 0.0, 75.69, 211.4", "65, 10.000, 870.0, 0.00, 120.0"]
   expect tab.is_visible("Ship it!")
-  expect tab.texts(css("#challenge .slider b, #challenge [aria-pressed='true']"))
-    == ["130°", "60°", "130°", "40°", "6 N/mm", "600 rpm", "Harmonic"]
+  expect settings(tab, "challenge") == "130°, 60°, 130°, 40°, 6 N/mm, 600 rpm, Harmonic"
 }
 
 test "the keyboard copies from 0°, and a paused machine stays where it is" {
@@ -150,25 +149,15 @@ Refusing is Copier {
   }
 }
 
-// Where each control is, from the top of the chapter, at each width. Nothing may spill on the way.
-fn control_places(tab: BrowserTab) -> List<List<(F64, F64, F64, F64)>> {
-  [1280, 801, 390, 340].map(width => {
-    tab.resize(width, 800)
-    expect not tab.overflows_horizontally(css("html"))
-    expect not tab.overflows_horizontally(css("#challenge .copy"))
-    top = tab.bounding_box(css("#challenge")).y
-    tab.bounding_boxes(css("#challenge input, #challenge button, #challenge summary"))
-      .map(box => (box.x, (box.y - top).round_to(1), box.width, box.height))
-  })
-}
+const widths = [1280, 801, 390, 340]
 
 test "a refusal is said beside the button, and moves no control" with Copier = Refusing {} {
   tab = open_still()
   set(tab, "challenge", "Machine speed", 300)
-  before = control_places(tab)
+  before = control_places(tab, "challenge", widths)
   tab.click(copy_button)
   expect notice(tab) == "This browser wouldn't copy it." and not tab.is_visible("Copied.")
-  expect control_places(tab) == before
+  expect control_places(tab, "challenge", widths) == before
 
   (pressed, said) = (tab.bounding_box(copy_button), tab.bounding_box(css("#challenge .copy p")))
   expect said.x > pressed.x + pressed.width and (said.y - pressed.y).abs() < pressed.height
@@ -179,9 +168,9 @@ test "a refusal is said beside the button, and moves no control" with Copier = R
 
 test "a success moves no control either" {
   tab = open_still()
-  before = control_places(tab)
+  before = control_places(tab, "challenge", widths)
   tab.click(copy_button)
-  expect notice(tab) == "Copied." and control_places(tab) == before
+  expect notice(tab) == "Copied." and control_places(tab, "challenge", widths) == before
 }
 
 test "each press is answered afresh, unless the machine changes first" with Copier = Refusing {} {

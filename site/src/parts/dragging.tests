@@ -1,5 +1,5 @@
-import test_tabs { BoundingBox, BrowserTab, css, open_blank_tab }
-import ../page_helpers { curve, open_still, passes, phases, points, retime }
+import test_tabs { BoundingBox, BrowserTab, css }
+import ../page_helpers { curve, open_still, open_touch_screen, passes, phases, points, retime }
 import ../rules/samples { timing_of }
 
 with test_tabs
@@ -70,10 +70,7 @@ test "on the charts, squeezed phases spring back, and a hold of nothing can be o
 }
 
 test "a touch that's interrupted puts the timing back" {
-  tab = open_blank_tab()
-  tab.add_touch_screen()
-  tab.set_reduced_motion(true)
-  tab.visit("/")
+  tab = open_touch_screen(1280, 800)
   tab.finger_down(css(".dial .knob.phase-rise"), 16.0, 16.0)
   (x, y) = on_dial(tab, 45.0)
   tab.finger_move(dial(), x, y)

@@ -1,12 +1,12 @@
 import test_tabs { BoundingBox, BrowserTab, css }
-import ../page_helpers { attribute, build, button, control, curve, open_still, points, set }
+import ../page_helpers {
+  attribute, box, build, button, control, control_places, curve, open_still, points, set,
+}
 import ../rules/contact { Rpm, Stiffness }
 import ../rules/machines { Machine }
 import ../rules/samples { cam_of }
 
 with test_tabs
-
-fn box(tab: BrowserTab, part: Str) -> BoundingBox { tab.bounding_box(css("#challenge {part}")) }
 
 fn bottom(of: BoundingBox) -> F64 { of.y + of.height }
 
@@ -15,13 +15,15 @@ fn bottom(of: BoundingBox) -> F64 { of.y + of.height }
 fn cam_scale(tab: BrowserTab) -> F64 {
   degrees = tab.value(control("challenge", "Cam angle")).to_float() else panic("it has no angle")
   angle = degrees.to_radians()
-  box(tab, ".base-circle").width / (angle.sin().abs() + angle.cos().abs()) / 84.0
+  box(tab, "challenge", ".base-circle").width / (angle.sin().abs() + angle.cos().abs()) / 84.0
 }
 
 // How far the tip is drawn above the base circle, in the cam's own millimeters.
 fn tip_height(tab: BrowserTab) -> F64 {
-  circle = box(tab, ".base-circle")
-  (circle.y + circle.height / 2.0 - bottom(box(tab, ".follower path"))) / cam_scale(tab) - 42.0
+  circle = box(tab, "challenge", ".base-circle")
+  (circle.y + circle.height / 2.0 - bottom(box(tab, "challenge", ".follower path"))) / cam_scale(
+    tab
+  ) - 42.0
 }
 
 test "a throw past 50 mm is drawn all the way up, at one scale" {
@@ -73,7 +75,7 @@ fn throws() -> List<Machine> {
 test "the picture shows the follower where its chart does, with room for its spring" {
   set_time_limit(120s)
   tab = open_still()
-  (usual_box, usual_scale) = (box(tab, ".rig"), cam_scale(tab))
+  (usual_box, usual_scale) = (box(tab, "challenge", ".rig"), cam_scale(tab))
   machine = throws()[each(0..throws().size)]
   build(tab, "challenge", machine)
   chart = "#challenge .chart-height"
@@ -88,14 +90,18 @@ test "the picture shows the follower where its chart does, with room for its spr
       and cam_scale(tab).is_near(scale, 0.001)
     expect charted.any(point => point.x == F64(degrees % 360) and point.y.is_near(height, 0.3))
 
-    (picture, frame, coil) = (box(tab, ".rig"), box(tab, ".frame"), box(tab, ".spring"))
+    (picture, frame, coil) = (
+      box(tab, "challenge", ".rig"),
+      box(tab, "challenge", ".frame"),
+      box(tab, "challenge", ".spring"),
+    )
     expect picture.width.is_near(usual_box.width, 0.001)
       and picture.height.is_near(usual_box.height, 0.001)
     expect is_inside(coil, picture) and coil.height >= 11.9 * usual_scale
-    expect bottom(frame) < coil.y and bottom(coil) < box(tab, ".follower rect").y
+    expect bottom(frame) < coil.y and bottom(coil) < box(tab, "challenge", ".follower rect").y
 
     // The rod still runs through its guide, and the tip is below that.
-    rod = box(tab, ".follower path")
+    rod = box(tab, "challenge", ".follower path")
     expect rod.y < frame.y and bottom(frame) < bottom(rod) < bottom(picture)
   }
 }
@@ -104,7 +110,7 @@ test "the highest throw fits the same box, and starting over brings the cam's si
   tab = open_still()
 
   // The picture is 152 mm wide when it isn't zoomed out.
-  usual_scale = box(tab, ".rig").width / 152.0
+  usual_scale = box(tab, "challenge", ".rig").width / 152.0
   expect cam_scale(tab).is_near(usual_scale, 0.001)
 
   build(tab, "challenge", steep_cycloid(800, 2))
@@ -182,35 +188,26 @@ test "every figure's label can be read, at any width and any zoom" {
     for figure in figures { expect has_readable_label(tab, figure) }
 
     // It stands just above the tip and clear of the follower, whatever the zoom.
-    (label, collar) = (box(tab, ".gap-size"), box(tab, ".follower rect"))
-    expect 0.0 <= bottom(box(tab, ".follower path")) - bottom(label) <= 3.0
+    (label, collar) = (box(tab, "challenge", ".gap-size"), box(tab, "challenge", ".follower rect"))
+    expect 0.0 <= bottom(box(tab, "challenge", ".follower path")) - bottom(label) <= 3.0
     expect 0.0 <= label.x - (collar.x + collar.width) <= 12.0
   }
 }
 
-// How far down its figure each slider is, at each of these widths.
-fn slider_places(tab: BrowserTab, widths: [Int]) -> List<List<F64>> {
-  widths.map(width => {
-    tab.resize(width, 800)
-    top = box(tab, "figure").y
-    tab.bounding_boxes(css("#challenge input")).map(slider => (slider.y - top).round_to(1))
-  })
-}
-
-test "no slider moves on a tablet when a throw grows to two turns" {
+test "no control moves on a tablet when a throw grows to two turns" {
   tab = open_still()
-  before = slider_places(tab, [820])
+  before = control_places(tab, "challenge", [820])
   build(tab, "challenge", steep_cycloid(800, 2))
-  expect slider_places(tab, [820]) == before
+  expect control_places(tab, "challenge", [820]) == before
 }
 
-test "the sliders stay where they are for any throw, at any width" {
+test "the controls stay where they are for any throw, at any width" {
   set_time_limit(120s)
   tab = open_still()
   widths = List.filled_by(17, i => 340 + 40 * i)
-  before = slider_places(tab, widths)
+  before = control_places(tab, "challenge", widths)
   for throw in [0, 3, 5] {
     build(tab, "challenge", throws()[throw])
-    expect slider_places(tab, widths) == before
+    expect control_places(tab, "challenge", widths) == before
   }
 }
