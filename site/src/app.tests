@@ -1,5 +1,5 @@
 import test_tabs { css, wait }
-import ./page_helpers { control, open_still }
+import ./page_helpers { open_still, set }
 
 with test_tabs
 
@@ -7,7 +7,7 @@ test "the whole essay fits a phone and a tablet" {
   tab = open_still()
   tab.click(css(".law-ramp"))
   tab.click("Show it anyway")
-  tab.type(control("reshaping", "Rise"), "330")
+  set(tab, "reshaping", "Rise", 330)
   wait(300ms)
   for width in [340, 390, 820] {
     tab.resize(width, 800)

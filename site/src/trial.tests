@@ -1,5 +1,5 @@
 import test_tabs { BrowserTab, css, wait }
-import ./page_helpers { button, control, open_still }
+import ./page_helpers { open_still, pick, set }
 import ./rules/contact
 import ./rules/laws { Law }
 import ./rules/samples { cam_of }
@@ -16,17 +16,17 @@ fn Reader.make(edit self, move: Move) {
     :press_button => @tab.click(css(".desk .row button:first-child"))
     :take_slider => {
       if @tab.is_visible("Just show me") { @tab.click("Just show me") }
-      @tab.type(control("guessing", "Machine speed"), "120")
+      set(@tab, "guessing", "Machine speed", 120)
     }
     :wait_for_answer => wait(2.5s)
     :change_rise => {
       @rise = if @rise == 45 { 40 } else { 45 }
-      @tab.type(control("reshaping", "Rise"), "{@rise}")
+      set(@tab, "reshaping", "Rise", @rise)
       wait(300ms)
     }
     :change_law => {
       @law = Law.all[(Int(@law) + 1) % Law.all.size]
-      @tab.click(button("reshaping", @law.label))
+      pick(@tab, "reshaping", @law)
     }
   }
 }
@@ -45,7 +45,7 @@ fn Reader.check(self) {
 test "whatever two things a reader does in a row, the speeds show just when the answer does" {
   set_time_limit(120s)
   var reader = Reader { tab: open_still() }
-  reader.tab.type(control("reshaping", "Rise"), "45")
+  set(reader.tab, "reshaping", "Rise", 45)
   wait(300ms)
   first = each(Move.all)
   for second in Move.all {

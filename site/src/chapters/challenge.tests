@@ -1,6 +1,6 @@
 import test_tabs { BrowserTab, css }
 import ../page_helpers {
-  attribute, build, button, control, curve, open_still, set, settings, summary, verdict,
+  attribute, build, button, control, curve, open_still, pick, set, settings, summary, verdict,
 }
 import ../rules/samples { cam_of }
 
@@ -9,20 +9,20 @@ with test_tabs
 test "a stiff spring isn't enough, but longer strokes fill the order" {
   tab = open_still()
   expect tab.texts(css("#challenge .unmet")) == ["Never jumps", "Peak of 280 N or less"]
-  tab.type(control("challenge", "Spring stiffness"), "16")
+  set(tab, "challenge", "Spring stiffness", 16)
   expect tab.texts(css("#challenge .unmet")) == ["Peak of 280 N or less"]
     and verdict(tab, "challenge") == "Not yet"
 
-  tab.click(button("challenge", "Harmonic"))
-  tab.type(control("challenge", "Rise"), "120")
-  tab.type(control("challenge", "Spring stiffness"), "6")
+  pick(tab, "challenge", :harmonic)
+  set(tab, "challenge", "Rise", 120)
+  set(tab, "challenge", "Spring stiffness", 6)
   expect tab.count(css("#challenge .met")) == 5 and verdict(tab, "challenge") == "Ship it!"
 
   // The rise starts with 60 N of spring, and 2 kg × π²/2 × 0.02 m × 30² = 177.7 N of inertia.
   expect tab.texts(css("#challenge .summary")) == ["stays on the cam", "peak: 238 N"]
   expect tab.value(control("reshaping", "Rise")) == "90"
 
-  tab.type(control("challenge", "Machine speed"), "500")
+  set(tab, "challenge", "Machine speed", 500)
   expect tab.texts(css("#challenge .unmet")) == ["600 rpm or more"]
   tab.click(button("challenge", "Start over"))
   expect settings(tab, "challenge") == "90°, 60°, 120°, 90°, 4 N/mm, 600 rpm, Cycloidal"
@@ -31,24 +31,24 @@ test "a stiff spring isn't enough, but longer strokes fill the order" {
 test "the figure opens on a jump of 11.3 mm, and its first mark comes at 317 rpm" {
   tab = open_still()
   expect summary(tab, "challenge", "height") == "jumps by 11.3 mm"
-  tab.type(control("challenge", "Machine speed"), "316")
+  set(tab, "challenge", "Machine speed", 316)
   expect summary(tab, "challenge", "height") == "stays on the cam"
     and tab.count(css("#challenge .lost")) == 0
-  tab.type(control("challenge", "Machine speed"), "317")
+  set(tab, "challenge", "Machine speed", 317)
   expect tab.count(css("#challenge .lost")) == 3
 }
 
 // With a 117° harmonic rise and 9 N/mm, the peak is 279.4 N at 604 rpm and 280.008 N at 605.
 test "the checklist and the chart agree at the edge of the load limit" {
   tab = open_still()
-  tab.click(button("challenge", "Harmonic"))
-  tab.type(control("challenge", "Rise"), "117")
-  tab.type(control("challenge", "Spring stiffness"), "9")
-  tab.type(control("challenge", "Machine speed"), "604")
+  pick(tab, "challenge", :harmonic)
+  set(tab, "challenge", "Rise", 117)
+  set(tab, "challenge", "Spring stiffness", 9)
+  set(tab, "challenge", "Machine speed", 604)
   expect summary(tab, "challenge", "force") == "peak: 280 N"
     and verdict(tab, "challenge") == "Ship it!"
 
-  tab.type(control("challenge", "Machine speed"), "605")
+  set(tab, "challenge", "Machine speed", 605)
   expect summary(tab, "challenge", "force") == "peak: 281 N"
     and verdict(tab, "challenge") == "Not yet"
   expect tab.texts(css("#challenge .unmet")) == ["Peak of 280 N or less"]
@@ -59,9 +59,9 @@ test "the checklist and the chart agree at the edge of the load limit" {
 // is dropping away faster than it can follow, so it falls for another 183.4°.
 test "a landing in the next turn has its arrow, and the picture goes on to its flash" {
   tab = open_still()
-  tab.type(control("challenge", "Rise"), "30")
-  tab.type(control("challenge", "Spring stiffness"), "2")
-  tab.type(control("challenge", "Machine speed"), "800")
+  set(tab, "challenge", "Rise", 30)
+  set(tab, "challenge", "Spring stiffness", 2)
+  set(tab, "challenge", "Machine speed", 800)
   expect tab.count(css("#challenge .impact")) == 2
   for degrees in ["94.5", "278"] {
     expect tab.count(css("#challenge .impact-upward[aria-label='Impact at {degrees}°']")) == 1
@@ -83,10 +83,10 @@ test "a landing in the next turn has its arrow, and the picture goes on to its f
   }
 
   // The second turn goes when the machine slows down, and comes back when it speeds up.
-  tab.type(control("challenge", "Machine speed"), "10")
+  set(tab, "challenge", "Machine speed", 10)
   expect tab.value(angle) == "95" and tab.count(css(".alarming")) == 0
   expect not tab.has_text(css("#challenge .bench-machine"), "Turn")
-  tab.type(control("challenge", "Machine speed"), "800")
+  set(tab, "challenge", "Machine speed", 800)
   expect tab.value(angle) == "455"
 }
 

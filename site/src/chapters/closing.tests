@@ -2,14 +2,14 @@ import test_tabs { BrowserTab, css, wait }
 import ../rules/laws { Law }
 import ../rules/machines { Machine }
 import ../rules/samples { cam_of }
-import ../page_helpers { column, control, open_still, run_up }
+import ../page_helpers { column, open_still, run_up, set }
 
 with test_tabs
 
 // The peaks are the handbooks' factors times 160 mm/s and 1.28 m/s².
 test "the table compares the laws on the reader's timing, and keeps the answer until it's earned" {
   tab = open_still()
-  tab.type(control("reshaping", "Rise"), "45")
+  set(tab, "reshaping", "Rise", 45)
   wait(300ms)
   expect column(tab, 2) == ["160 mm/s", "320 mm/s", "251 mm/s", "300 mm/s", "320 mm/s"]
   expect column(tab, 3) == ["impact", "5.12 m/s²", "6.32 m/s²", "7.39 m/s²", "8.04 m/s²"]
@@ -46,7 +46,7 @@ test "each column that can be sorted goes by what it shows, both up and down" {
   set_time_limit(120s)
   tab = open_still()
   tab.click("Show it anyway")
-  tab.type(control("reshaping", "Rise"), each("30", "90", "330"))
+  set(tab, "reshaping", "Rise", each(30, 90, 330))
   wait(300ms)
   headings = tab.texts(css("#closing th button"))
   expect headings.size >= 3
@@ -77,7 +77,7 @@ test "the jump speeds don't sort while they're hidden, and sort again when they 
   ]
   expect column(tab, 1) == lowest_first
 
-  tab.type(control("reshaping", "Rise"), "45")
+  set(tab, "reshaping", "Rise", 45)
   wait(300ms)
   expect column(tab, 1) == usual_order and tab.attribute(heading, "aria-sort") != "ascending"
   run_up(tab)
@@ -125,7 +125,7 @@ test "a hidden jump speed doesn't settle another column's ties" {
   tab.press_in("Jumps at", "shift+enter")
   expect column(tab, 1)[3..] == ["Cycloidal", "Parabolic"]
 
-  tab.type(control("reshaping", "Rise"), "45")
+  set(tab, "reshaping", "Rise", 45)
   wait(300ms)
   expect column(tab, 2) == ["160 mm/s", "251 mm/s", "300 mm/s", "320 mm/s", "320 mm/s"]
   check_visible_order(tab, 2)
@@ -141,10 +141,10 @@ test "the shakes show before a guess, sort, and follow the reader's timing" {
     == ["Cycloidal", "3-4-5 polynomial", "Parabolic", "Harmonic", "Straight ramp"]
 
   tab.reload()
-  tab.type(control("reshaping", "Rise"), "45")
+  set(tab, "reshaping", "Rise", 45)
   wait(300ms)
   expect column(tab, 6) == ["0.985 mm", "0.174 mm", "0.121 mm", "0.031 mm", "0.023 mm"]
-  tab.type(control("reshaping", "Hold"), "0")
+  set(tab, "reshaping", "Hold", 0)
   wait(300ms)
   expect column(tab, 6) == List<Text>.filled(5, "no hold")
 }
@@ -158,7 +158,7 @@ test "no smooth cam jumps at the speed of the shakes, even with the shortest str
 test "every column is in the figure without scrolling, at any width" {
   tab = open_still()
   tab.click("Show it anyway")
-  tab.type(control("reshaping", "Rise"), "30")
+  set(tab, "reshaping", "Rise", 30)
   wait(300ms)
   for width in [340, 480, 600, 641, 700, 769, 801, 1280] {
     tab.resize(width, 800)

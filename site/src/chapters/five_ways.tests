@@ -1,6 +1,6 @@
 import test_tabs { css }
 import ../rules/laws { Law }
-import ../page_helpers { attribute, control, open_still }
+import ../page_helpers { attribute, control, open_still, set }
 
 with test_tabs
 
@@ -19,7 +19,7 @@ test "the five followers take different ways to the same height" {
 
 test "only the ramp flashes an impact as the rise begins" {
   tab = open_still()
-  tab.type(control("laws", "Cam angle"), "0")
+  set(tab, "laws", "Cam angle", 0)
   expect tab.count(css("#laws .flash")) == 1 and tab.count(css(".law-ramp .flash")) == 1
 }
 
@@ -33,7 +33,7 @@ test "one law is chosen at a time" {
 
 test "a sketch's dot is half way up at half time" {
   tab = open_still()
-  tab.type(control("laws", "Cam angle"), "45")
+  set(tab, "laws", "Cam angle", 45)
   dot = ".law-harmonic .sketch circle"
   expect attribute(tab, dot, "cx") == "45" and attribute(tab, dot, "cy").starts_with("-16.6")
 }

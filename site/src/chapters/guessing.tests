@@ -1,5 +1,5 @@
 import test_tabs { BrowserTab, css, wait }
-import ../page_helpers { attribute, control, curve, open_still, passes, points, verdict }
+import ../page_helpers { attribute, control, curve, open_still, passes, points, set, verdict }
 
 with test_tabs
 
@@ -10,7 +10,7 @@ test "contact is marked as lost just where the cam would have to pull" {
   tab = open_still()
   tab.click(css(".law-parabolic"))
   tab.click("Just show me")
-  tab.type(control("guessing", "Machine speed"), "420")
+  set(tab, "guessing", "Machine speed", 420)
   for chart in ["#guessing .chart-height", "#guessing .chart-force"] {
     expect attribute(tab, "{chart} .lost", "x") == "45"
     expect attribute(tab, "{chart} .lost", "width") == "45"
@@ -28,7 +28,7 @@ test "contact is marked as lost just where the cam would have to pull" {
   expect flight[0].x == 45.5 and passes(flight, 95.5, 22.05)
   expect tab.texts(css("#guessing .summary")) == ["jumps by 2.0 mm", "peak: impact"]
   expect attribute(tab, "#guessing .impact", "aria-label") == "Impact at 116°"
-  tab.type(control("guessing", "Cam angle"), "96")
+  set(tab, "guessing", "Cam angle", 96)
   expect attribute(tab, "#guessing .follower", "transform").starts_with("translate(0 -64.0")
   expect tab.texts(css("#guessing .gap-size")) == ["2.0 mm of air"]
 }
@@ -65,7 +65,7 @@ test "reshaping the cam in the middle of a run asks for a new guess" {
   tab = open_still()
   tab.click("Run it up")
   wait(500ms)
-  tab.type(control("reshaping", "Rise"), "30")
+  set(tab, "reshaping", "Rise", 30)
   wait(5s)
   expect verdict(tab, "guessing") == question and tab.count(css("#guessing .lost")) == 0
 }
@@ -73,7 +73,7 @@ test "reshaping the cam in the middle of a run asks for a new guess" {
 test "taking the slider stops the run" {
   tab = open_still()
   tab.click("Just show me")
-  tab.type(control("guessing", "Machine speed"), "200")
+  set(tab, "guessing", "Machine speed", 200)
   wait(2s)
   expect tab.value(control("guessing", "Machine speed")) == "200"
   expect verdict(tab, "guessing") == "Contact fails at 317 rpm."
@@ -81,8 +81,8 @@ test "taking the slider stops the run" {
 
 test "the guess is about the cam as the reader left it" {
   tab = open_still()
-  tab.type(control("reshaping", "Rise"), "70")
-  tab.type(control("reshaping", "Rise"), "45")
+  set(tab, "reshaping", "Rise", 70)
+  set(tab, "reshaping", "Rise", 45)
   wait(300ms)
   expect tab.has_text(css(".question"), "Cycloidal cam, rising in 45° and returning in 120°")
   tab.click("Just show me")
@@ -96,15 +96,15 @@ test "a landing on a ramp's top corner shows both the blow and the second throw"
   tab = open_still()
   tab.click(css(".law-ramp"))
   tab.click("Just show me")
-  tab.type(control("guessing", "Machine speed"), "490")
+  set(tab, "guessing", "Machine speed", 490)
   for direction in ["upward", "downward"] {
     expect tab.count(css("#guessing .impact-{direction}[aria-label='Impact at 150°']")) == 1
   }
 
   expect not curve(tab, "#guessing .chart-force").any(point => point.x == 150.0)
-  tab.type(control("guessing", "Cam angle"), "149")
+  set(tab, "guessing", "Cam angle", 149)
   expect tab.count(css("#guessing .flash")) == 0
-  tab.type(control("guessing", "Cam angle"), "150")
+  set(tab, "guessing", "Cam angle", 150)
   expect attribute(tab, "#guessing .flash", "opacity") == "1"
 }
 

@@ -1,5 +1,5 @@
 import test_tabs { css, open_tab, wait }
-import ../page_helpers { attribute, control, open_still, points }
+import ../page_helpers { attribute, control, open_still, points, set }
 
 with test_tabs
 
@@ -13,7 +13,7 @@ test "the two cams have the same outline, and only the fast one throws its follo
 
 test "the follower's tip is on the part of the outline that has turned to the top" {
   tab = open_still()
-  tab.type(control("opening", "Cam angle"), "45")
+  set(tab, "opening", "Cam angle", 45)
   expect attribute(tab, "#slow .wheel", "transform") == "rotate(-45)"
   expect attribute(tab, "#slow .follower", "transform") == "translate(0 -52)"
   under_tip = points(tab, "#slow .cam")[90]

@@ -1,6 +1,6 @@
 import test_tabs { BrowserTab, css }
 import ../rules/samples { AnyCam }
-import ../page_helpers { attribute, button, control, curve, open_still, passes, phases }
+import ../page_helpers { attribute, control, curve, open_still, passes, phases, pick, set }
 
 with test_tabs
 
@@ -19,7 +19,7 @@ test "the charts show the first cam's lift, speed and acceleration" {
 
 test "halving the rise doubles the speed and quadruples the acceleration, until it's reset" {
   tab = open_still()
-  tab.type(control("reshaping", "Rise"), "45")
+  set(tab, "reshaping", "Rise", 45)
   expect phases(tab, "reshaping") == ["45°", "60°", "120°", "135°"]
   expect passes(curve(tab, "#reshaping .chart-speed"), 22.5, 320.0)
   expect passes(curve(tab, "#reshaping .chart-speed", pen: "ghost"), 45.0, 160.0)
@@ -29,7 +29,7 @@ test "halving the rise doubles the speed and quadruples the acceleration, until 
 
   tab.click("Reset the timing")
   expect phases(tab, "reshaping") == ["90°", "60°", "120°", "90°"]
-  tab.type(control("reshaping", "Hold"), "0")
+  set(tab, "reshaping", "Hold", 0)
   expect phases(tab, "reshaping") == ["90°", "0°", "120°", "150°"]
 }
 
@@ -63,7 +63,7 @@ test "a ramp's corners are flagged as impacts, and given no acceleration" {
     expect ((arrow.x + 1.0 - frame.x) / frame.width * 360.0).is_near(F64(degrees), 0.5)
   }
 
-  tab.click(button("reshaping", "Parabolic"))
+  pick(tab, "reshaping", :parabolic)
   expect tab.count(css("#reshaping .impact")) == 0
   expect tab.texts(css("{chart} .summary")) == ["peak 1.28 m/s²"]
   expect tab.is_checked(control("laws", "Parabolic"))
@@ -77,7 +77,7 @@ test "each nudge of a slider starts from the timing as it is now" {
 
 test "the dial, its knob, the shading and the playhead all agree about angles" {
   tab = open_still()
-  tab.type(control("reshaping", "Cam angle"), "45")
+  set(tab, "reshaping", "Cam angle", 45)
   expect attribute(tab, ".dial .tip", "transform") == "rotate(45) translate(0 -52)"
   expect attribute(tab, "#reshaping .playhead", "style").contains("12.5%")
   expect attribute(tab, ".chart-lift .wash.phase-fall", "x") == "150"
@@ -93,8 +93,8 @@ const ramp_finding = "A ramp has an impact at each corner, however long you make
 
 test "the sentence about a ramp doesn't put its impacts at the rise's angle" {
   tab = open_still()
-  tab.click(button("reshaping", "Straight ramp"))
-  tab.type(control("reshaping", "Rise"), "60")
+  pick(tab, "reshaping", :ramp)
+  set(tab, "reshaping", "Rise", 60)
   expect tab.texts(css("#reshaping .finding")) == [ramp_finding]
 }
 

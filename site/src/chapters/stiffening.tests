@@ -1,5 +1,5 @@
 import test_tabs { BrowserTab, css, wait }
-import ../page_helpers { attribute, column, control, curve, open_still, passes, run_up, settings }
+import ../page_helpers { attribute, column, curve, open_still, passes, run_up, set, settings }
 
 with test_tabs
 
@@ -17,8 +17,8 @@ test "four times the spring buys twice the speed, for four times the load" {
   tab = open_still()
   tab.click(css(".law-parabolic"))
   tab.click("Show it anyway")
-  tab.type(control("stiffening", "Machine speed"), "375")
-  tab.type(control("stiffening", "Spring stiffness"), "16")
+  set(tab, "stiffening", "Machine speed", 375)
+  set(tab, "stiffening", "Spring stiffness", 16)
   expect tab.texts(css(".amount")) == ["671 rpm 2× the first 336", "480 N 4× the first 120"]
   expect attribute(tab, ".gain .bar span", "style").contains("33.3%")
   expect attribute(tab, ".cost .bar span", "style").contains("66.7%")
@@ -35,8 +35,8 @@ test "no spring cures a ramp" {
   tab = open_still()
   tab.click(css(".law-ramp"))
   tab.click("Show it anyway")
-  tab.type(control("stiffening", "Spring stiffness"), "24")
-  tab.type(control("stiffening", "Machine speed"), "10")
+  set(tab, "stiffening", "Spring stiffness", 24)
+  set(tab, "stiffening", "Machine speed", 10)
   expect tab.texts(css(".gain .amount")) == ["any speed No spring can cure an impact."]
   expect tab.texts(css("#stiffening .summary")) == ["jumps by under 0.1 mm", "peak: impact"]
 }
@@ -45,7 +45,7 @@ test "a jump speed that the machine can't reach isn't given a number" {
   tab = open_still()
   tab.click(css(".law-harmonic"))
   tab.click("Show it anyway")
-  tab.type(control("stiffening", "Spring stiffness"), "24")
+  set(tab, "stiffening", "Spring stiffness", 24)
   expect tab.texts(css(".gain .amount")) == ["over 800 rpm That's the machine's limit."]
 }
 
@@ -58,10 +58,10 @@ test "a reshaped cam's speeds wait for its own answer, and the spring and speed 
   tab = open_still()
   run_up(tab)
   expect tab.has_text(css(".verdict"), "Contact fails at 317 rpm.")
-  tab.type(control("stiffening", "Spring stiffness"), "16")
-  tab.type(control("stiffening", "Machine speed"), "400")
+  set(tab, "stiffening", "Spring stiffness", 16)
+  set(tab, "stiffening", "Machine speed", 400)
 
-  tab.type(control("reshaping", "Rise"), "45")
+  set(tab, "reshaping", "Rise", 45)
   wait(300ms)
   expect are_hidden(tab)
   tab.click("Run it up")
@@ -87,7 +87,7 @@ test "being shown the answer counts for only that round" {
 test "showing it anyway lasts for the whole visit" {
   tab = open_still()
   tab.click("Show it anyway")
-  tab.type(control("reshaping", "Rise"), "60")
+  set(tab, "reshaping", "Rise", 60)
   wait(300ms)
   for (press, pause) in [("", 0s), ("Run it up", 300ms), ("", 3s), ("Guess again", 0s)] {
     if press != "" { tab.click(press) }

@@ -1,5 +1,5 @@
 import test_tabs { css, open_tab, wait }
-import ../page_helpers { control }
+import ../page_helpers { control, set }
 
 with test_tabs
 
@@ -52,9 +52,9 @@ test "the angle waits while it has the focus, and stays where an arrow key leave
 test "a machine plays every turn of its journey, and then starts again" {
   tab = open_tab("/")
   tab.set_frame_rate(10)
-  tab.type(control("challenge", "Spring stiffness"), "2")
-  tab.type(control("challenge", "Machine speed"), "800")
-  tab.type(control("challenge", "Cam angle"), "0")
+  set(tab, "challenge", "Spring stiffness", 2)
+  set(tab, "challenge", "Machine speed", 800)
+  set(tab, "challenge", "Cam angle", 0)
   tab.click(control("challenge", "Play"))
 
   // 800 rpm, slowed 15 times, is 320° a second.

@@ -171,8 +171,8 @@ test "every figure's label can be read, at any width and any zoom" {
   set_time_limit(120s)
   tab = open_still()
   tab.click("Just show me")
-  tab.type(control("guessing", "Machine speed"), "800")
-  tab.type(control("laws", "Cam angle"), "95")
+  set(tab, "guessing", "Machine speed", 800)
+  set(tab, "laws", "Cam angle", 95)
 
   // Its top is nearest the picture's at 50 mm, and it's longest at the highest throw.
   (rpm, spring) = each((770, 24), (800, 2))
