@@ -113,3 +113,12 @@ test "the force chart has 0 N for a turn that's in the air, beside the other tur
   expect forces_at(tab, 200.0) == [0, 60]
   expect forces_at(tab, 45.0) == [0, 0] and forces_at(tab, 345.0) == [0, 0]
 }
+
+test "a bounce of 19 turns is named in the legend, and copied whole" {
+  tab = open_still()
+  build(tab, "challenge", Machine(cam_of(:cycloidal, 30, 289, 40), 680, 2))
+  expect summary(tab, "challenge", "height") == "jumps by 143.2 mm"
+  expect tab.texts(css("#challenge .key-flight")) == ["The follower's flight, over 19 turns"]
+  tab.click("Copy the numbers")
+  expect tab.copied()?.lines().size == 1 + 6840
+}

@@ -1,8 +1,8 @@
 import test_tabs { BrowserTab, css, wait }
 import ../rules/laws { Law }
 import ../rules/machines { Machine }
-import ../rules/samples { cam_of }
-import ../page_helpers { column, open_still, run_up, set }
+import ../rules/samples { cam_of, timing_of }
+import ../page_helpers { column, open_still, pick, retime, run_up, set }
 
 with test_tabs
 
@@ -173,4 +173,27 @@ test "the closing words and the small print take in the lever" {
   tab = open_still()
   expect tab.has_text(css("#closing"), "On a soft lever the cycloid can shake far more")
   expect tab.has_text(css(".small-print"), "5% of critical damping")
+}
+
+// This cam is one whole cosine wave, so its acceleration has no step.
+test "how the load arrives is said of the law, whatever the timing" {
+  tab = open_still()
+  tab.click("Show it anyway")
+  pick(tab, "reshaping", :harmonic)
+  retime(tab, "reshaping", timing_of(180, 0, 180))
+  wait(300ms)
+  expect tab.texts(css("#reshaping .finding"))
+    == ["Your 180° rise has 0.5× the speed of a 90° one, and 0.25× the acceleration."]
+  expect tab.texts(css("#closing tbody tr:nth-child(3) > *"))
+    == ["Harmonic", "63 mm/s", "0.39 m/s²", "740 rpm", "in sudden steps", "no hold"]
+}
+
+test "a sort that's chosen while the jump speeds are hidden is kept when they return" {
+  tab = open_still()
+  run_up(tab)
+  tab.click("Jumps at")
+  tab.click("Guess again")
+  tab.click("Peak acceleration")
+  run_up(tab)
+  expect column(tab, 4) == ["336 rpm", "370 rpm", "334 rpm", "317 rpm", "any speed"]
 }

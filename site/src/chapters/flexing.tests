@@ -2,11 +2,16 @@ import test_tabs { BoundingBox, BrowserTab, css, wait }
 import ../rules/laws { Law }
 import ../rules/samples { cam_of }
 import ../page_helpers {
-  attribute, box, build, button, control, control_places, curve, open_still, pick, set, settings,
-  summary, verdict,
+  attribute, box, build, button, control, control_places, curve, open_still, phases, pick, set,
+  settings, summary, verdict,
 }
 
 with test_tabs
+
+// The flex chart's shake, in millimeters.
+fn shown_shake(tab: BrowserTab) -> F64 {
+  summary(tab, "flexing", "flex").split(' ').list()[1].to_float() else panic("it shows no shake")
+}
 
 const first_settings = "65 Hz, 4 N/mm, 300 rpm, 90°, 60°, 120°, 90°, Harmonic"
 
@@ -85,10 +90,7 @@ test "the flex chart flags the force chart's impacts, for a ramp and for a bounc
 
   build(tab, "flexing", Machine(cam_of(:cycloidal, 30, 60, 120), 800, 2))
   expect tab.has_text(css("#flexing .bench-machine"), "Turn 1 of 2.")
-  expect (summary(tab, "flexing", "flex").split(' ').list()[1].to_float() else 0.0).is_near(
-    80.0,
-    4.0,
-  )
+  expect shown_shake(tab).is_near(80.0, 4.0)
   expect arrows(tab, "flex") == arrows(tab, "force") and arrows(tab, "flex").size == 2
 }
 
@@ -285,10 +287,27 @@ test "a throw that turns on the moment of a landing has the small print's height
     expect tab.texts(css("#{chapter} .key-flight")) == ["The follower's flight, over {turns} turns"]
   }
 
-  expect (summary(tab, "flexing", "flex").split(' ').list()[1].to_float() else 0.0).is_near(
-    shake,
-    0.1,
-  )
+  expect shown_shake(tab).is_near(shake, 0.1)
   tab.click("Copy the numbers")
   expect tab.copied()?.lines().size == 1 + 360 * turns
+}
+
+test "a long hold before a short return is kept, and its one throw has its height and shake" {
+  tab = open_still()
+  build(tab, "flexing", Machine(cam_of(:harmonic, 31, 287, 37), 592, 2))
+  expect phases(tab, "flexing") == ["31°", "287°", "37°", "5°"]
+  expect summary(tab, "flexing", "height") == "jumps by 69.2 mm"
+  expect shown_shake(tab).is_near(73.2, 0.1)
+}
+
+test "a slow cycloid leaves the stiffest lever still, on the seal line and at rest" {
+  tab = open_still()
+  pick(tab, "flexing", :cycloidal)
+  set(tab, "flexing", "Machine speed", 100)
+  set(tab, "flexing", "Lever frequency", 120)
+  expect summary(tab, "flexing", "flex") == "shake: 0.000 mm"
+  for (degrees, words) in [(140, "jaw on the line"), (350, "jaw 20.000 mm below")] {
+    set(tab, "flexing", "Cam angle", degrees)
+    expect tab.texts(css("#flexing .offset")) == [words]
+  }
 }

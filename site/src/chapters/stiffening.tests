@@ -1,5 +1,7 @@
 import test_tabs { BrowserTab, css, wait }
-import ../page_helpers { attribute, column, curve, open_still, passes, run_up, set, settings }
+import ../page_helpers {
+  attribute, column, curve, open_still, passes, run_up, set, settings, summary, verdict,
+}
 
 with test_tabs
 
@@ -95,4 +97,32 @@ test "showing it anyway lasts for the whole visit" {
     expect tab.texts(css(".gain .amount")) == ["212 rpm"]
     expect column(tab, 4) == ["any speed", "224 rpm", "247 rpm", "223 rpm", "212 rpm"]
   }
+}
+
+test "a cam that's changed back has its verdict and its speeds again, with no new guess" {
+  tab = open_still()
+  set(tab, "guessing", "Your guess", 300)
+  run_up(tab)
+  answer =
+    "Contact fails at 317 rpm. Your guess of 300 was 17 too low, which is within 10%. Good eye."
+  expect verdict(tab, "guessing") == answer
+
+  set(tab, "reshaping", "Rise", 45)
+  wait(300ms)
+  expect verdict(tab, "guessing") == "At what speed will your follower leave the cam?"
+  expect are_hidden(tab)
+
+  set(tab, "reshaping", "Rise", 90)
+  wait(300ms)
+  expect verdict(tab, "guessing") == answer and tab.texts(css(".amount")) == ["317 rpm", "120 N"]
+  expect column(tab, 4) == ["any speed", "336 rpm", "370 rpm", "334 rpm", "317 rpm"]
+}
+
+test "a softer spring gives up speed and load, and throws the follower higher" {
+  tab = open_still()
+  tab.click("Show it anyway")
+  set(tab, "stiffening", "Spring stiffness", 2)
+  expect settings(tab, "stiffening") == "2 N/mm, 443 rpm"
+  expect tab.texts(css(".amount")) == ["224 rpm 0.71× the first 317", "60 N 0.5× the first 120"]
+  expect summary(tab, "stiffening", "height") == "jumps by 12.7 mm"
 }

@@ -106,6 +106,16 @@ test "a sideways drag is followed before the finger lifts, and what it squeezes 
   expect phases(tab, "challenge") == ["30°", "60°", "120°", "150°"]
 }
 
+test "a sideways drag that's interrupted is undone, with all that it squeezed" {
+  tab = open_touch_screen(390, 844)
+  rise = control("challenge", "Rise")
+  (_, y) = touch(tab, rise, 0.5)
+  tab.finger_move(rise, tab.bounding_box(rise).width + 10.0, y)
+  expect phases(tab, "challenge") == ["330°", "0°", "30°", "0°"]
+  tab.cancel_touch()
+  expect phases(tab, "challenge") == ["90°", "60°", "120°", "90°"]
+}
+
 test "a tap on the angle's track or thumb pauses its machine, and keys still work after a swipe" {
   tab = open_touch_screen(390, 844)
   tab.set_frame_rate(4)
