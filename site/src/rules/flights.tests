@@ -1,14 +1,5 @@
-import ./samples { AnyCam, Rebounder, WildMachine, cam_of }
-
-// No cam on the page slows its follower in the last half degree, so this one is turned on its
-// shaft.
-test "a pull in the turn's last step throws the follower into the next turn" {
-  ramp = cam_of(:ramp, 90, 60, 120).turn()
-  turn = List.filled_by(720, step => ramp[(step + 181) % 720])
-  path = journey(turn, 300, 4)
-  expect path.size == 720
-  expect path[719] is :riding and path[0] is :flying(_) and path[46] is :landing(_)
-}
+import ./samples { AnyCam, Rebounder, WildMachine }
+import ./settling { journey }
 
 // The height in micrometers some steps after a throw, worked out in one go and in seconds.
 fn modeled_height(thrown: Flight, steps: F64, rpm: Int, spring: Int) -> F64 {

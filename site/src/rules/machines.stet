@@ -2,6 +2,7 @@
 import ./cams { Cam, Direction, Impact, Motion, Peak, Step }
 import ./contact { Rpm, Span, Stiffness }
 import ./flights { Flight, Follower }
+import ./settling
 
 pub type Machine {
   pub readonly cam: Cam,
@@ -15,20 +16,20 @@ pub type Machine {
   claim @turn.size == cams.steps_a_turn and @journey.size > 0 and @journey.size % 720 == 0
   // Nothing is ever left over from another cam, speed or spring.
   claim @turn == @cam.turn()
-  claim identical(@journey, flights.journey(@turn, @rpm, @spring))
+  claim identical(@journey, settling.journey(@turn, @rpm, @spring))
   claim every span in @lost { 0 <= span.first <= span.last < @turn.size }
   claim every step in 0..@turn.size {
     contact.covers(@lost, step) == contact.would_have_to_pull(@turn[step], @rpm, @spring)
   }
   claim @lost.is_empty() == not contact.pulls_anywhere(@turn, @rpm, @spring)
-  claim flights.is_unbroken(@journey, @turn, @rpm, @spring)
+  claim settling.is_unbroken(@journey, @turn, @rpm, @spring)
 
 pub fn Machine.new(cam: Cam, rpm: Rpm, spring: Stiffness) -> Machine {
   claim result.cam == cam and result.rpm == rpm and result.spring == spring
 
   turn = cam.turn()
   lost = contact.lost_spans(turn, rpm, spring)
-  journey = flights.journey(turn, rpm, spring)
+  journey = settling.journey(turn, rpm, spring)
   Machine { cam, rpm, spring, turn, lost, journey }
 }
 
