@@ -40,7 +40,7 @@ fn flight_trace(machine: Machine) -> Trace {
 }
 
 fn flight_point(machine: Machine, step: Int) -> Point? {
-  if machine.journey[step] is :riding { return none }
+  if not machine.journey[step].came_by_air() { return none }
   Point { x: degrees_at(step), y: machine.follower_height(step) / 1000.0 }
 }
 
@@ -96,14 +96,14 @@ fn push(machine: Machine, step: Int) -> Sides? {
   // A follower in the air puts nothing on the cam, and one on the cam all of the push that it
   // needs.
   claim if machine.journey[step] is :flying(_) { result == Sides { before: 0, after: 0 } }
-  claim if machine.journey[step] is :riding and result is some(felt) {
+  claim if machine.journey[step] is not :flying(_) and result is some(felt) {
     contact.force(machine.turn[step % 720], machine.rpm, machine.spring) is :finite(asked)
       and felt.before == max(asked.before, 0)
       and felt.after == max(asked.after, 0)
   }
 
   if machine.is_struck(step) { return none }
-  if machine.journey[step] is :flying(_) { return Sides { before: 0, after: 0 } }
+  if machine.journey[step].flight_at_step() is not none { return Sides { before: 0, after: 0 } }
   sides = try needed(machine, step)
   Sides { before: max(sides.before, 0), after: max(sides.after, 0) }
 }

@@ -43,7 +43,7 @@ test "so does one of several turns" (wild: WildMachine) { check_forces(wild.mach
 // What the picture's follower puts on the cam just before and just after a step, in newtons.
 fn modeled_forces(machine: Machine, step: Int) -> List<F64> {
   if machine.journey[step] is :flying(_) { return [0.0] }
-  if machine.journey[step] is :landing(_) { return [] }
+  if machine.journey[step] is :landed(_) | :thrown_again(..) { return [] }
   motion = machine.motion(step)
   :finite(sides) = motion.acceleration else return []
   spring = F64(machine.spring * (10_000 + motion.lift)) / 1000.0
@@ -95,7 +95,8 @@ test "so it has for a follower that's thrown again as it lands" (rebounder: Rebo
 
 test "a follower that's thrown is seen to land" (wild: WildMachine) {
   machine = wild.machine()
-  expect machine.journey.any(follower => follower is :landing(_)) == not machine.lost.is_empty()
+  expect machine.journey.any(follower => follower is :landed(_) | :thrown_again(..))
+    == not machine.lost.is_empty()
   expect force(machine).impacts.is_empty() == machine.lost.is_empty()
 }
 

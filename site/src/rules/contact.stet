@@ -36,6 +36,10 @@ spec fn load(lift: Int, acceleration: Int, rpm: Int, spring: Int) -> Int {
   (3600 * 1000 * spring * (10_000 + lift) + 2 * acceleration * rpm * rpm).floor_div(3600)
 }
 
+pub spec fn pushes_just_after(motion: Motion, rpm: Int, spring: Int) -> Bool {
+  motion.acceleration is :finite(sides) and load(motion.lift, sides.after, rpm, spring) >= 0
+}
+
 // A step's load on whichever side it's greater, or none at an impact.
 pub spec fn greater_load(motion: Motion, rpm: Int, spring: Int) -> Int? {
   :finite(sides) = motion.acceleration else return none

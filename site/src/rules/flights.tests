@@ -1,3 +1,5 @@
+import ./cams { Motion }
+import ./followers { Follower }
 import ./samples { AnyCam, Rebounder, WildMachine }
 import ./settling { journey }
 
@@ -14,10 +16,10 @@ fn check_flights(turn: [Motion], rpm: Rpm, spring: Stiffness) {
   path = journey(turn, rpm, spring)
   for touched, follower in path {
     if follower is :flying(_) { continue }
-    thrown = follower.flight(turn[touched % 720], rpm, spring) else continue
+    thrown = follower.onward_flight() else continue
 
     // Traced back to its last landing, a flight touches the cam.
-    landed = if follower is :landing(share) { share } else { 0.0 }
+    landed = follower.landing() else 0.0
     gaps = List.filled_by(201, i => {
       share = landed + (1.0 - landed) * F64(i) / 200.0
       modeled_height(thrown, share - 1.0, rpm, spring)
@@ -46,12 +48,12 @@ fn check_flight(
         expect flight.height.is_near(modeled_height(thrown, steps, rpm, spring), slack)
         expect flight.height > F64(motion.lift) - 0.52
       }
-      :landing(share) => {
+      :landed(share) | :thrown_again(share, _) => {
         height = modeled_height(thrown, steps - 1.0 + share, rpm, spring)
         expect height.is_near(motion.approach.at(share).height, slack)
         return
       }
-      :riding => break
+      :riding | :hopping(_) | :leaving(_) => break
     }
   }
 

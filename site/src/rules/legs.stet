@@ -15,14 +15,14 @@ pub data Crossing { first: Leg, after_landing: Leg? = none }
 
 pub fn crossing(machine: Machine, step: Int) -> Crossing {
   next = (step + 1) % machine.journey.size
-  flight = machine.flight(step) else {
+  flight = machine.journey[step].onward_flight() else {
     velocity = machine.motion(step).velocity
     jolt = F64(velocity.after - velocity.before)
     from = Pace { velocity: F64(velocity.after), acceleration: F64(flanks(machine, step).after) }
     return Crossing { first: Leg.between(from, arrival(machine, next), step_time, jolt: jolt) }
   }
 
-  :landing(share) = machine.journey[next]
+  share = machine.journey[next].landing()
     else return Crossing { first: through_the_air(machine, flight, 1.0) }
 
   // A stiff lever on a slow machine swings by a tenth of a cycle in a step, so the jolt has to come
@@ -54,11 +54,11 @@ fn Leg.between(from: Pace, to: Pace, time: F64, jolt: F64 = 0.0) -> Leg {
   Leg { jolt, time, acceleration: gain / time - change / 2.0, jerk: change / time }
 }
 
-// How a follower that was on the cam comes up to this step. It may have been let go on the way,
-// and it never slows harder than its spring can slow it.
+// How a follower that was on the cam comes up to this step. If it flies on from there, it was let
+// go on the way, and it never slows harder than its spring can slow it.
 fn arrival(machine: Machine, step: Int) -> Pace {
   asked = F64(flanks(machine, step).before)
-  flight = machine.flight(step)
+  flight = machine.journey[step].onward_flight()
     else return Pace { velocity: F64(machine.motion(step).velocity.before), acceleration: asked }
 
   free = in_flight(machine, flight)

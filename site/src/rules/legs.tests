@@ -28,7 +28,7 @@ fn distance(leg: Leg, velocity: F64) -> F64 {
 fn check_path(machine: Machine) {
   for step in 0..machine.journey.size {
     legs = crossing(machine, step)
-    var (height, velocity) = match machine.flight(step) {
+    var (height, velocity) = match machine.journey[step].onward_flight() {
       some(flight) => (flight.height, flight.velocity)
       else => (F64(machine.motion(step).lift), F64(machine.motion(step).velocity.before))
     }

@@ -45,12 +45,12 @@ fn modeled_follower(machine: Machine) -> List<F64> {
   size = machine.journey.size
   var heights = List.filled_by(size * slices, slice => lift_at(machine.cam, slice))
   for step, follower in machine.journey {
-    flight = machine.flight(step) else continue
+    flight = follower.onward_flight() else continue
     next = machine.journey[(step + 1) % size]
 
     // One that has just landed has been in the air again since then.
-    from = if follower is :landing(share) { share - 1.0 } else { 0.0 }
-    to = if next is :landing(share) { share } else { 1.0 }
+    from = if follower is :thrown_again(share, _) { share - 1.0 } else { 0.0 }
+    to = if next is :landed(share) | :thrown_again(share, _) { share } else { 1.0 }
     for slice in -slices..slices {
       steps = F64(slice) / F64(slices)
       if not (from <= steps < to) { continue }

@@ -1,7 +1,7 @@
 // A cam with its spring, at one speed, and all that the figures show about it.
 import ./cams { Cam, Direction, Impact, Motion, Peak, Step }
 import ./contact { Rpm, Span, Stiffness }
-import ./flights { Flight, Follower }
+import ./followers { Follower }
 import ./settling
 
 pub type Machine {
@@ -62,27 +62,24 @@ pub fn Machine.turns(self) -> Int {
 
 pub fn Machine.motion(self, step: Int) -> Motion { @turn[step % cams.steps_a_turn] }
 
-// The flight that the follower goes on with from this step, or none if it stays on the cam.
-pub fn Machine.flight(self, step: Int) -> Flight? {
-  // This spares working out the force again for each of the many steps that are ridden.
-  if @journey[(step + 1) % @journey.size] is :riding { return none }
-  @journey[step].flight(@motion(step), @rpm, @spring)
-}
-
 pub fn Machine.gap(self, step: Int) -> F64 {
   // No air is ever shown under the follower of a machine that has no marks.
-  claim if @lost.is_empty() or @journey[step] is :riding { result == 0.0 }
+  claim if @lost.is_empty() or @journey[step] is :riding | :hopping(_) | :leaving(_) {
+    result == 0.0
+  }
 
   // Nor under one that has landed, unless a mark has thrown it again.
-  claim if @journey[step] is :landing(_) and not contact.covers(@lost, step % 720) { result == 0.0 }
+  claim if @journey[step] is :landed(_) | :thrown_again(..)
+      and not contact.covers(@lost, step % 720) {
+    result == 0.0
+  }
 
   // And a follower that's clear of the cam is never drawn on it.
   claim if @journey[step] is :flying(flight) and flight.height > F64(@turn[step % 720].lift) {
     result == flight.height - F64(@turn[step % 720].lift)
   }
 
-  if @journey[step] is :riding { return 0.0 }
-  flight = @flight(step) else return 0.0
+  flight = @journey[step].flight_at_step() else return 0.0
   max(flight.height - F64(@motion(step).lift), 0.0)
 }
 
@@ -96,9 +93,10 @@ pub fn Machine.widest_gap(self) -> F64 {
 // it's on the cam at a corner. A corner that it flies over does nothing to it.
 pub spec fn Machine.is_jolted(self, step: Int, direction: Direction) -> Bool {
   velocity = @turn[step % 720].velocity
+  has_landed = @journey[step] is :landed(_) | :thrown_again(..)
   is_on_cam = @journey[step] is not :flying(_)
   match direction {
-    :upward => @journey[step] is :landing(_) or (is_on_cam and velocity.after > velocity.before)
+    :upward => has_landed or (is_on_cam and velocity.after > velocity.before)
     :downward => is_on_cam and velocity.after < velocity.before
   }
 }
@@ -106,11 +104,9 @@ pub spec fn Machine.is_jolted(self, step: Int, direction: Direction) -> Bool {
 pub fn Machine.is_struck(self, step: Int) -> Bool {
   claim result == (@is_jolted(step, :upward) or @is_jolted(step, :downward))
 
-  match @journey[step] {
-    :landing(_) => true
-    :riding => @motion(step).acceleration is :impact(_)
-    :flying(_) => false
-  }
+  follower = @journey[step]
+  if follower.landing() is not none { return true }
+  follower.flight_at_step() is none and @motion(step).acceleration is :impact(_)
 }
 
 // The impacts in a journey. A landing on a ramp's top corner is two, since the follower is caught
@@ -130,7 +126,10 @@ pub fn Machine.blows(self) -> List<Impact> {
   for step, follower in @journey {
     if not @is_struck(step) { continue }
     is_let_go = @motion(step).acceleration == :impact(:downward)
-    if follower is :landing(_) or not is_let_go { found.push(Impact { step, direction: :upward }) }
+    if follower.landing() is not none or not is_let_go {
+      found.push(Impact { step, direction: :upward })
+    }
+
     if is_let_go { found.push(Impact { step, direction: :downward }) }
   }
 

@@ -1,13 +1,13 @@
 import ./samples { AnyCam, cam_of }
 
 fn landings(machine: Machine) -> List<Int> {
-  List.filled_by(720, step => step).filter(step => machine.journey[step] is :landing(_))
+  List.filled_by(720, step => step).filter(step => machine.journey[step].landing() is not none)
 }
 
 test "the follower first leaves the cam at the jump speed" (drawn: AnyCam, spring: Stiffness) {
   cam = drawn.cam()
   lowest = Machine(cam, 1, spring).jump_speed() else return
-  expect Machine(cam, lowest, spring).journey.any(follower => follower is not :riding)
+  expect Machine(cam, lowest, spring).journey.any(follower => follower.came_by_air())
   if lowest > 1 {
     expect Machine(cam, lowest - 1, spring).journey.all(follower => follower is :riding)
   }
@@ -18,7 +18,7 @@ test "the follower first leaves the cam at the jump speed" (drawn: AnyCam, sprin
 test "a flight is as high and as long as its energy allows" {
   machine = Machine(cam_of(:ramp, 90, 60, 120), 300, 4)
   expect machine.widest_gap().is_near(1305.0, 1.0)
-  expect machine.journey[180] is :riding and machine.journey[181] is :flying(_)
+  expect machine.journey[180] is :leaving(_) and machine.journey[181] is :flying(_)
   expect landings(machine).first() == 227
   expect machine.is_struck(0) and machine.is_struck(227) and not machine.is_struck(228)
 }
@@ -52,7 +52,7 @@ test "a landing on a top corner is two blows, and a corner that's flown over is 
 
 test "a landing on a bottom corner is one blow, even at 0°" {
   expect ramp_blows(90, 60, 120, 704) == [(0, :upward), (180, :downward), (540, :upward)]
-  expect Machine(cam_of(:ramp, 200, 130, 30), 181, 4).journey[0] is :landing(_)
+  expect Machine(cam_of(:ramp, 200, 130, 30), 181, 4).journey[0] is :landed(_)
   expect ramp_blows(200, 130, 30, 181).filter(((step, _)) => step == 0) == [(0, :upward)]
 }
 

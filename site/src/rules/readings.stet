@@ -2,6 +2,7 @@
 // micrometers, time is in turns, and forces are in micronewtons.
 import ./cams { steps_a_degree }
 import ./contact
+import ./flights { Flight }
 import ./machines { Machine }
 
 // Where a value changes abruptly, a reading has the one just after.
@@ -57,25 +58,21 @@ fn at_degree(machine: Machine, degree: Int) -> Reading {
 }
 
 fn at_step(machine: Machine, step: Int) -> Reading {
-  if machine.journey[step] is not :riding and machine.flight(step) is not none {
-    return in_the_air(machine, step)
-  }
+  flight = machine.journey[step].flight_just_after() else return on_the_cam(machine, step)
+  in_the_air(machine, step, flight)
+}
 
+fn on_the_cam(machine: Machine, step: Int) -> Reading {
   motion = machine.motion(step)
   load: Load = match (motion.acceleration, contact.force(motion, machine.rpm, machine.spring)) {
-    (:finite(acceleration), :finite(force)) if force.after >= 0 =>
-      :finite(acceleration.after, force.after)
-    (:impact(:upward), _) => :impact
-
-    // The cam would have to pull from here on, so the follower is already on its spring alone.
-    else => return in_the_air(machine, step)
+    (:finite(acceleration), :finite(force)) => :finite(acceleration.after, force.after)
+    else => :impact
   }
 
   Reading { height: motion.lift, velocity: motion.velocity.after, load }
 }
 
-fn in_the_air(machine: Machine, step: Int) -> Reading {
-  flight = machine.flight(step) else panic("the follower is on the cam")
+fn in_the_air(machine: Machine, step: Int, flight: Flight) -> Reading {
   Reading {
     height: whole(machine.follower_height(step)),
     velocity: whole(flight.velocity),

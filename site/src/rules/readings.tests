@@ -10,7 +10,7 @@ fn flagged(machine: Machine) -> List<Int> {
 // and after 2 × 0.3 m/s ÷ 60 m/s² = 18°, and a little more as its spring relaxes, on the return.
 test "corners and landings are impacts, and one between two degrees is on the later" {
   machine = Machine(cam_of(:ramp, 90, 60, 120), 300, 4)
-  expect machine.journey[227] is :landing(_)
+  expect machine.journey[227] is :landed(_)
   expect flagged(machine) == [0, 90, 114, 150, 169, 270]
 }
 
@@ -26,7 +26,7 @@ test "a corner that's flown over is no impact" {
 
 test "a landing in the journey's last half degree is flagged at 0°" {
   machine = Machine(cam_of(:ramp, 200, 130, 30), 180, 4)
-  expect machine.journey[719] is :landing(_) and not machine.is_struck(718)
+  expect machine.journey[719] is :landed(_) and not machine.is_struck(718)
   expect flagged(machine).first() == 0 and not flagged(machine).has(359)
 }
 

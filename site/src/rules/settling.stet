@@ -6,7 +6,8 @@
 // finds a pattern of any length, and always ends.
 import ./cams { Motion, steps_a_turn }
 import ./contact { Rpm, Stiffness, would_have_to_pull }
-import ./flights { Flight, Follower, can_follow }
+import ./flights { Flight }
+import ./followers { Follower, can_follow, fits }
 
 // Where the follower is at each step, once its bouncing has settled into a pattern that the page
 // can play over and over. That's nearly always one turn long, but a flight that outlasts a turn
@@ -22,6 +23,8 @@ pub fn journey(turn: [Motion], rpm: Rpm, spring: Stiffness) -> List<Follower> {
 
   var path = List<Follower>(), follower = long_run(turn, rpm, spring)
   loop {
+    invariant fits(follower, turn[path.size % 720], rpm, spring)
+    invariant every done, was in path { fits(was, turn[done % 720], rpm, spring) }
     invariant every done, was in path {
       next = if done == path.size - 1 { follower } else { path[done + 1] }
       can_follow(was, next, would_have_to_pull(turn[done % 720], rpm, spring))
@@ -36,7 +39,7 @@ pub fn journey(turn: [Motion], rpm: Rpm, spring: Stiffness) -> List<Follower> {
     }
 
     path.push(follower)
-    follower = follower.advanced(turn[step], turn[(step + 1) % steps_a_turn], rpm, spring)
+    follower = follower.advanced(turn[(step + 1) % steps_a_turn], rpm, spring)
   }
 }
 
@@ -77,14 +80,15 @@ fn long_run(turn: [Motion], rpm: Rpm, spring: Stiffness) -> Follower {
   require turn.size == steps_a_turn
 
   claim result is :riding or contact.pulls_anywhere(turn, rpm, spring)
+  claim fits(result, turn[0], rpm, spring)
 
-  var follower = Follower.riding
+  var follower = followers.ridden_to(turn[0], rpm, spring)
   for _ in 0..most_rounds {
     var starts = List<Follower>()
     for _ in 0..turns_a_round {
       starts.push(follower)
-      for step, motion in turn {
-        follower = follower.advanced(motion, turn[(step + 1) % steps_a_turn], rpm, spring)
+      for step in 0..steps_a_turn {
+        follower = follower.advanced(turn[(step + 1) % steps_a_turn], rpm, spring)
       }
 
       if starts.any(start => are_alike(start, follower, settled_slack)) { return follower }
@@ -117,14 +121,19 @@ const longest_stride = 1000.0
 // Every spring swings by more radians than this in a turn, so it turns a velocity into a distance.
 const slowest_swing = 2.0
 
-// Whether two followers stay within about `slack` of each other.
+// Whether two followers at the same step stay within about `slack` of each other.
 fn are_alike(follower: Follower, other: Follower, slack: F64) -> Bool {
-  claim if result { (follower is :riding) == (other is :riding) }
+  claim if result {
+    (follower is :riding | :hopping(_) | :leaving(_))
+      == (other is :riding | :hopping(_) | :leaving(_))
+  }
+
   claim if result { (follower is :flying(_)) == (other is :flying(_)) }
 
   match (follower, other) {
-    (:riding, :riding) => true
-    (:landing(one), :landing(another)) => (one - another).abs() * longest_stride <= slack
+    (:riding, :riding) | (:hopping(_), :hopping(_)) | (:leaving(_), :leaving(_)) => true
+    (:landed(one), :landed(another)) | (:thrown_again(one, _), :thrown_again(another, _)) =>
+      (one - another).abs() * longest_stride <= slack
     (:flying(one), :flying(another)) => (one.height - another.height).hypot(
       (one.velocity - another.velocity) / slowest_swing
     ) <= slack
@@ -132,10 +141,11 @@ fn are_alike(follower: Follower, other: Follower, slack: F64) -> Bool {
   }
 }
 
-// Each step follows from the one before, and the first follows from the last.
-pub spec fn is_unbroken(path: [Follower], turn: [Motion], rpm: Int, spring: Int) -> Bool {
+// Each follower fits its step and follows from the one before, and the first follows from the last.
+pub spec fn is_unbroken(path: [Follower], turn: [Motion], rpm: Rpm, spring: Stiffness) -> Bool {
   turn.size == 720 and every step, follower in path {
     next = if step == path.size - 1 { 0 } else { step + 1 }
-    can_follow(follower, path[next], would_have_to_pull(turn[step % 720], rpm, spring))
+    fits(follower, turn[step % 720], rpm, spring)
+      and can_follow(follower, path[next], would_have_to_pull(turn[step % 720], rpm, spring))
   }
 }

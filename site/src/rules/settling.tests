@@ -7,7 +7,7 @@ test "a pull in the turn's last step throws the follower into the next turn" {
   turn = List.filled_by(720, step => ramp[(step + 181) % 720])
   path = journey(turn, 300, 4)
   expect path.size == 720
-  expect path[719] is :riding and path[0] is :flying(_) and path[46] is :landing(_)
+  expect path[719] is :leaving(_) and path[0] is :flying(_) and path[46] is :landed(_)
 }
 
 test "a seam is a micrometer for any known pattern, and in the end wider than any throw" {
