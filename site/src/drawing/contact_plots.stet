@@ -1,11 +1,10 @@
 // The charts of what happens between a cam and its follower at speed. A journey of several turns is
 // drawn with one turn over another.
-import ../rules/cams { Peak, Sides, Step, steps_a_turn }
+import ../rules/cams { Peak, Sides, Step }
 import ../rules/contact
 import ../rules/machines { Machine }
-import ./motion_plots { lift_trace, trace }
-import ./outline { Point, degrees_at }
-import ./plots { Pen, Plot, Scale, Trace }
+import ./plots { Plot, Scale, Trace }
+import ./traces
 import ./units
 
 pub fn height(machine: Machine) -> Plot {
@@ -18,30 +17,21 @@ pub fn height(machine: Machine) -> Plot {
     unit: "mm",
     summary: gap_summary(machine),
     least_scale: Scale { low: -2.0, high: 27.0 },
-    traces: [lift_trace(:main, machine.turn), flight_trace(machine)],
+    traces: [traces.of_lift(:main, machine.turn), flight_trace(machine)],
     lost: machine.lost,
   }
 }
 
 fn gap_summary(machine: Machine) -> Text {
   if machine.lost.is_empty() { return "stays on the cam" }
-  gap = machine.widest_gap() / 1000.0
+  gap = units.millimeters(machine.widest_gap())
   if gap < 0.1 { "jumps by under 0.1 mm" } else { "jumps by {gap.to_fixed(1)} mm" }
 }
 
 fn flight_trace(machine: Machine) -> Trace {
-  var points = List<Point?>()
-  for step in 0..machine.journey.size {
-    if step % steps_a_turn == 0 { points.push(none) }
-    points.push(flight_point(machine, step))
-  }
-
-  Trace(:flight, points)
-}
-
-fn flight_point(machine: Machine, step: Int) -> Point? {
-  if not machine.journey[step].came_by_air() { return none }
-  Point { x: degrees_at(step), y: machine.follower_height(step) / 1000.0 }
+  traces.of_distance(:flight, machine.journey.size, step => {
+    if machine.journey[step].came_by_air() { machine.follower_height(step) } else { none }
+  })
 }
 
 pub fn force(machine: Machine) -> Plot {
@@ -58,8 +48,8 @@ pub fn force(machine: Machine) -> Plot {
     is_alarming: peak == :impact,
     least_scale: Scale { low: -80.0, high: 250.0 },
     traces: [
-      trace(:main, machine.journey.size, step => push(machine, step), units.newtons),
-      trace(:pull, machine.turn.size, step => missing_pull(machine, step), units.newtons),
+      traces.of_sides(:main, machine.journey.size, step => push(machine, step), units.newtons),
+      traces.of_sides(:pull, machine.turn.size, step => missing_pull(machine, step), units.newtons),
     ],
     impacts: machine.blows(),
     lost: machine.lost,
@@ -73,7 +63,7 @@ pub fn force_compared(machine: Machine, earlier: Machine) -> Plot {
   claim result.is_alarming == (machine.peak_load() == :impact)
 
   var plot = force(machine)
-  ghost = trace(:ghost, earlier.turn.size, step => needed(earlier, step), units.newtons)
+  ghost = traces.of_sides(:ghost, earlier.turn.size, step => needed(earlier, step), units.newtons)
   plot.traces.insert(0, ghost)
   plot
 }

@@ -3,6 +3,8 @@ import ../rules/laws { Law }
 import ../rules/levers { Jaw }
 import ../rules/samples { AnyCam, Rebounder, Running, WildMachine, cam_of }
 import ./flex_plots
+import ./outline { Point, degrees_at }
+import ./plots { Pen }
 
 fn drawn(plot: Plot, pen: Pen) -> List<Point> {
   plot.traces

@@ -1,5 +1,5 @@
 // The scale of the jaw's close-up. Heights are in micrometers.
-import ../rules/cams { full_lift }
+import ../rules/cams { Micrometers, full_lift }
 import ../rules/levers { Jaw }
 import ./plots
 
@@ -23,6 +23,6 @@ pub fn Gauge.new(jaw: Jaw) -> Gauge {
 }
 
 // How far down the picture a height is, from 0 to 100. The seal line is in the middle.
-pub fn Gauge.depth(self, height: F64) -> F64 {
+pub fn Gauge.depth(self, height: Micrometers) -> F64 {
   (50.0 - reach_percent * (height - F64(full_lift)) / F64(@reach)).round_to(2)
 }

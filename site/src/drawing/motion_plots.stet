@@ -1,7 +1,7 @@
 // The charts of the motion that a cam asks for, each with the ghost of an earlier cam.
-import ../rules/cams { Impact, Motion, Sides, steps_a_turn }
-import ./outline { Point, degrees_at }
+import ../rules/cams { Impact, Motion }
 import ./plots { Pen, Plot, Scale, Trace }
+import ./traces
 import ./units
 
 // The numbers are for one turn a second.
@@ -14,7 +14,7 @@ pub fn lift(turn: [Motion], earlier: [Motion]) -> Plot {
     unit: "mm",
     summary: "always 20 mm",
     least_scale: Scale { low: -2.0, high: 24.0 },
-    traces: [lift_trace(:ghost, earlier), lift_trace(:main, turn)],
+    traces: [traces.of_lift(:ghost, earlier), traces.of_lift(:main, turn)],
   }
 }
 
@@ -57,17 +57,8 @@ pub fn acceleration_text(value: Int) -> Text {
   "{units.meters_a_second_squared(value, chart_rpm).to_fixed(2)} m/s²"
 }
 
-pub fn lift_trace(pen: Pen, turn: [Motion]) -> Trace {
-  trace(
-    pen,
-    turn.size,
-    step => Sides { before: turn[step].lift, after: turn[step].lift },
-    units.millimeters,
-  )
-}
-
 fn speed_trace(pen: Pen, turn: [Motion]) -> Trace {
-  trace(
+  traces.of_sides(
     pen,
     turn.size,
     step => turn[step].velocity,
@@ -76,26 +67,12 @@ fn speed_trace(pen: Pen, turn: [Motion]) -> Trace {
 }
 
 fn acceleration_trace(pen: Pen, turn: [Motion]) -> Trace {
-  trace(
+  traces.of_sides(
     pen,
     turn.size,
     step => if turn[step].acceleration is :finite(sides) { sides } else { none },
     value => units.meters_a_second_squared(value, chart_rpm),
   )
-}
-
-// Plots both sides of each step, so that an abrupt change is drawn as a vertical line. Each turn
-// has a curve of its own.
-pub fn trace(pen: Pen, steps: Int, sides_at: fn(Int) -> Sides?, to_unit: fn(Int) -> F64) -> Trace {
-  var points = List<Point?>()
-  for step in 0..steps {
-    if step % steps_a_turn == 0 { points.push(none) }
-    sides = sides_at(step)
-    points.push(sides.map(both => Point { x: degrees_at(step), y: to_unit(both.before) }))
-    points.push(sides.map(both => Point { x: degrees_at(step), y: to_unit(both.after) }))
-  }
-
-  Trace(pen, points)
 }
 
 // There's an arrow at each abrupt change of velocity, which points its way, and there are no

@@ -22,7 +22,7 @@ pub fn line_through(points: [Point]) -> Text {
 pub fn degrees_at(step: Int) -> F64 { F64(step % steps_a_turn) / F64(steps_a_degree) }
 
 // The follower has a pointed tip, so the outline is exactly the lift wrapped round the base circle.
-pub fn edge_radius(motion: Motion) -> F64 { base_radius + units.millimeters(motion.lift) }
+pub fn edge_radius(motion: Motion) -> F64 { base_radius + units.millimeters(F64(motion.lift)) }
 
 fn edge_point(turn: [Motion], step: Int) -> Point {
   polar(edge_radius(turn[step]), degrees_at(step))

@@ -17,7 +17,7 @@ pub fn text(machine: Machine) -> Text {
 fn row(degree: Int, reading: Reading, rpm: Int) -> Text {
   claim if reading.load == :impact { result.ends_with("\timpact\timpact\n") }
 
-  height = cell(units.millimeters(reading.height), 3)
+  height = cell(units.millimeters(F64(reading.height)), 3)
   speed = cell(units.millimeters_a_second(reading.velocity, rpm), 1)
   "{degree}\t{height}\t{speed}\t{load_cells(reading.load, rpm)}\n"
 }

@@ -2,6 +2,7 @@
 // y runs down from the center of the shaft.
 import ../rules/machines { Machine }
 import ./outline { Point, base_radius }
+import ./units { Millimeters }
 
 pub const top = -136.0
 pub const bottom = 68.0
@@ -14,8 +15,8 @@ const frame_thickness = 14.0
 // A follower can go this many millimeters up before its spring needs more room.
 const usual_room = 50.0
 
-// `peak` is the follower's greatest height, in millimeters.
-pub data Stage { peak: F64 }
+// `peak` is the follower's greatest height.
+pub data Stage { peak: Millimeters }
 
 pub fn Stage.new(machine: Machine) -> Stage {
   // No step of any turn is higher than the peak.
@@ -30,7 +31,7 @@ pub fn Stage.new(machine: Machine) -> Stage {
 
   var peak = 0.0
   for step in 0..machine.journey.size {
-    reached = machine.follower_height(step) / 1000.0
+    reached = units.millimeters(machine.follower_height(step))
     if reached > peak { peak = reached }
   }
 
@@ -74,7 +75,7 @@ pub fn Stage.spring_bends(self, wire: F64) -> Int {
 
 // However far the picture has zoomed out, the spring stays under the frame, and is never drawn
 // shorter than it is for a 50 mm throw. The bound of a meter is five times the highest throw.
-pub proof fn spring_has_room(stage: Stage, lifted: F64) {
+pub proof fn spring_has_room(stage: Stage, lifted: Millimeters) {
   require 0.0 <= lifted <= stage.peak <= 1000.0
 
   spec ends = stage.spring_ends(-base_radius - lifted)

@@ -11,7 +11,7 @@ pub view CloseUp(jaw: Jaw, step: Int) {
   offset = jaw.height(step) - full_lift
   jaw_y = @scale.depth(F64(jaw.height(step)))
   root_y = @scale.depth(jaw.machine.follower_height(step))
-  reach = units.millimeters(@scale.reach)
+  reach = units.millimeters(F64(@scale.reach))
 
   <div class="close-up">
     <div class="heading">
@@ -49,5 +49,5 @@ pub view CloseUp(jaw: Jaw, step: Int) {
 // For most of a turn the jaw is below the picture, and this says where it has gone.
 fn offset_text(offset: Int) -> Text {
   if offset == 0 { return "on the line" }
-  "{units.millimeters(offset.abs()).to_fixed(3)} mm {if offset > 0 { "above" } else { "below" }}"
+  "{units.millimeters(F64(offset.abs())).to_fixed(3)} mm {if offset > 0 { "above" } else { "below" }}"
 }

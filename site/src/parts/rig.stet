@@ -1,22 +1,26 @@
 // The cam, its follower and its spring, at one step of a journey.
 import ../drawing/outline { Point, base_radius }
 import ../drawing/stage { Stage }
-import ../rules/cams { Motion }
+import ../drawing/units
+import ../rules/cams { Micrometers, Motion }
 import ../rules/machines { Machine }
 import ../rules/timing { Phase }
 
 // An impact takes no time, so its flash is kept for this many steps to be seen at all.
 const flash_steps = 36
 
+// The label is in tenths of a millimeter.
+const least_labeled_gap: Micrometers = 100.0
+
 pub view Rig(machine: Machine, step: Int) {
   live fit = Stage(machine)
-  live tip_y = -base_radius - machine.follower_height(step) / 1000.0
-  live edge_y = -base_radius - F64(machine.motion(step).lift) / 1000.0
+  live tip_y = -base_radius - units.millimeters(machine.follower_height(step))
+  live edge_y = -base_radius - units.millimeters(F64(machine.motion(step).lift))
 
   (frame_top, frame_bottom) = (@fit.frame_top(), @fit.frame_bottom())
   (spring_foot, spring_head) = @fit.spring_ends(@tip_y)
   wire = 0.6 * F64(machine.spring).sqrt()
-  is_in_air = machine.gap(step) >= 100.0
+  shows_gap = machine.gap(step) >= least_labeled_gap
 
   <span class="rig drawing">
     <svg
@@ -50,14 +54,15 @@ pub view Rig(machine: Machine, step: Int) {
             opacity={1.0 - F64(age) / F64(flash_steps)}
           />
         }
-        if is_in_air { <path class="gap" d="M0,{@edge_y}V{@tip_y}h16"/> }
+        if shows_gap { <path class="gap" d="M0,{@edge_y}V{@tip_y}h16"/> }
       </g>
     </svg>
     // The label is HTML, so that it doesn't shrink with the picture, and can take two lines.
-    if is_in_air {
+    if shows_gap {
       at = @fit.percent_across(Point { x: 16.5, y: @tip_y - 0.5 })
       <span class="gap-size" aria-hidden="true" style.left="{at.x}%" style.top="{at.y}%">
-        <span>"{(machine.gap(step) / 1000.0).to_fixed(1)} mm"</span> " " <span>"of air"</span>
+        <span>"{units.millimeters(machine.gap(step)).to_fixed(1)} mm"</span> " "
+        <span>"of air"</span>
       </span>
     }
   </span>

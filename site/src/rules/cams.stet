@@ -13,6 +13,9 @@ pub const steps_a_turn = full_turn * steps_a_degree
 pub type Step = Int where 0 <= it < steps_a_turn
 pub type Lift = Int where 0 <= it <= full_lift
 
+// A distance that isn't rounded. drawing/units.stet turns it into millimeters.
+pub type Micrometers = F64
+
 pub data Cam { law: Law, timing: Timing }
 
 pub const usual = Cam { law: :cycloidal, timing: timing.usual }

@@ -1,7 +1,7 @@
 // The springy lever between the follower and the sealing jaw. The jaw is too light to push back, so
 // a machine is only read here. Distances are in micrometers, and time is in turns.
 import math { tau }
-import ./cams { full_lift, steps_a_degree, steps_a_turn }
+import ./cams { Micrometers, full_lift, steps_a_degree, steps_a_turn }
 import ./legs { Crossing, Leg, step_time }
 import ./machines { Machine }
 
@@ -18,7 +18,7 @@ const damping = 0.05
 pub type Jaw {
   pub readonly machine: Machine,
   // The jaw's height minus the follower's at each step of the journey, after long running.
-  pub readonly flex: List<F64>,
+  pub readonly flex: List<Micrometers>,
 }
   claim @flex.size == @machine.journey.size
 

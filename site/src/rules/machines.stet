@@ -1,5 +1,5 @@
 // A cam with its spring, at one speed, and all that the figures show about it.
-import ./cams { Cam, Direction, Impact, Motion, Peak, Step }
+import ./cams { Cam, Direction, Impact, Micrometers, Motion, Peak, Step }
 import ./contact { Rpm, Span, Stiffness }
 import ./followers { Follower }
 import ./settling
@@ -62,7 +62,7 @@ pub fn Machine.turns(self) -> Int {
 
 pub fn Machine.motion(self, step: Int) -> Motion { @turn[step % cams.steps_a_turn] }
 
-pub fn Machine.gap(self, step: Int) -> F64 {
+pub fn Machine.gap(self, step: Int) -> Micrometers {
   // No air is ever shown under the follower of a machine that has no marks.
   claim if @lost.is_empty() or @journey[step] is :riding | :hopping(_) | :leaving(_) {
     result == 0.0
@@ -83,9 +83,11 @@ pub fn Machine.gap(self, step: Int) -> F64 {
   max(flight.height - F64(@motion(step).lift), 0.0)
 }
 
-pub fn Machine.follower_height(self, step: Int) -> F64 { F64(@motion(step).lift) + @gap(step) }
+pub fn Machine.follower_height(self, step: Int) -> Micrometers {
+  F64(@motion(step).lift) + @gap(step)
+}
 
-pub fn Machine.widest_gap(self) -> F64 {
+pub fn Machine.widest_gap(self) -> Micrometers {
   List.filled_by(@journey.size, step => @gap(step)).max() else 0.0
 }
 
