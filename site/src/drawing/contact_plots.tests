@@ -1,7 +1,7 @@
-import ../rules/contact { Rpm, Stiffness }
+import ../rules/contact { Rpm }
 import ../rules/laws { Law }
 import ../rules/levers { Jaw }
-import ../rules/samples { AnyCam, Rebounder, Running, WildMachine, cam_of }
+import ../rules/samples { AnyMachine, Rebounder, RunningMachine, WildMachine, cam_of }
 import ./flex_plots
 import ./outline { Point, degrees_at }
 import ./plots { Pen }
@@ -32,15 +32,17 @@ fn check_forces(machine: Machine) {
   }
 }
 
-test "a force chart shows pulls only where it's marked, and no force at an impact" (
-  any_cam: AnyCam,
-  rpm: Rpm,
-  spring: Stiffness,
+test "a force chart has pulls only at its marks, and no force for a turn where it's struck" (
+  sample: AnyMachine,
 ) {
-  check_forces(Machine(any_cam.cam(), rpm, spring))
+  check_forces(sample.machine())
 }
 
-test "so does one of several turns" (wild: WildMachine) { check_forces(wild.machine()) }
+test "a long bounce's chart has pulls only at its marks, and no force for a turn where it's struck" (
+  wild: WildMachine,
+) {
+  check_forces(wild.machine())
+}
 
 // What the picture's follower puts on the cam just before and just after a step, in newtons.
 fn modeled_forces(machine: Machine, step: Int) -> List<F64> {
@@ -80,18 +82,20 @@ fn check_every_turn(machine: Machine) {
 }
 
 test "each chart has what the follower does in every turn, and no other force" (
-  any_cam: AnyCam,
-  rpm: Running,
-  spring: Stiffness,
+  sample: RunningMachine,
 ) {
-  check_every_turn(Machine(any_cam.cam(), rpm, spring))
+  check_every_turn(sample.machine())
 }
 
-test "so it has for a flight that outlasts a turn" (wild: WildMachine) {
+test "each chart has every turn of a flight that outlasts one, and no other force" (
+  wild: WildMachine,
+) {
   check_every_turn(wild.machine())
 }
 
-test "so it has for a follower that's thrown again as it lands" (rebounder: Rebounder) {
+test "each chart has every turn of a throw from a landing, and no other force" (
+  rebounder: Rebounder,
+) {
   check_every_turn(rebounder.machine())
 }
 

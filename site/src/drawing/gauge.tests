@@ -1,7 +1,6 @@
-import ../rules/contact { Stiffness }
 import ../rules/levers { Hertz }
 import ../rules/machines { Machine }
-import ../rules/samples { AnyCam, Running, WildMachine }
+import ../rules/samples { RunningMachine, WildMachine }
 
 fn check_view(jaw: Jaw) {
   shake = jaw.shake() else return
@@ -16,15 +15,13 @@ fn check_view(jaw: Jaw) {
   expect gauge.reach == 500 or 2 * gauge.reach <= 5 * shake
 }
 
-test "the jaw is in view at every step of the hold" (
-  drawn: AnyCam,
-  rpm: Running,
-  spring: Stiffness,
-  hertz: Hertz,
-) {
-  check_view(Jaw(Machine(drawn.cam(), rpm, spring), hertz))
+test "the jaw is in view at every step of the hold" (drawn: RunningMachine, hertz: Hertz) {
+  check_view(Jaw(drawn.machine(), hertz))
 }
 
-test "so it is in every turn of a long bounce" (wild: WildMachine, hertz: Hertz) {
+test "the jaw is in view at every step of every hold of a long bounce" (
+  wild: WildMachine,
+  hertz: Hertz,
+) {
   check_view(Jaw(wild.machine(), hertz))
 }

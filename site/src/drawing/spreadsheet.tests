@@ -1,5 +1,4 @@
-import ../rules/contact { Rpm, Stiffness }
-import ../rules/samples { AnyCam, WildMachine, cam_of }
+import ../rules/samples { AnyMachine, WildMachine, cam_of }
 
 // The rows at these angles, with commas in place of tabs.
 fn rows_at(machine: Machine, angles: [Int]) -> List<Text> {
@@ -67,13 +66,13 @@ fn check_form(machine: Machine) {
 }
 
 test "each degree has a row of plain numbers, but for the force chart's impacts" (
-  drawn: AnyCam,
-  rpm: Rpm,
-  spring: Stiffness,
+  drawn: AnyMachine,
 ) {
-  check_form(Machine(drawn.cam(), rpm, spring))
+  check_form(drawn.machine())
 }
 
-test "so has each degree of a bounce of several turns" (wild: WildMachine) {
+test "each degree of a long bounce has a row of plain numbers, but for the force chart's impacts" (
+  wild: WildMachine,
+) {
   check_form(wild.machine())
 }

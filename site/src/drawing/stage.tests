@@ -1,5 +1,4 @@
-import ../rules/contact { Rpm, Stiffness }
-import ../rules/samples { AnyCam, WildMachine }
+import ../rules/samples { AnyMachine, WildMachine }
 
 // The proofs take it that a height is a number, and is under a meter.
 fn check_fit(machine: Machine) {
@@ -12,10 +11,8 @@ fn check_fit(machine: Machine) {
   }
 }
 
-test "the tip is in the picture at every step" (drawn: AnyCam, rpm: Rpm, spring: Stiffness) {
-  check_fit(Machine(drawn.cam(), rpm, spring))
-}
+test "the tip is in the picture at every step" (drawn: AnyMachine) { check_fit(drawn.machine()) }
 
-test "so is the tip of a throw that outlasts a turn" (wild: WildMachine) {
+test "the tip is in the picture at every step of a throw that outlasts a turn" (wild: WildMachine) {
   check_fit(wild.machine())
 }

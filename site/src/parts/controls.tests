@@ -83,7 +83,7 @@ test "no swipe that scrolls the page changes anything that it shows, from any sl
   }
 }
 
-test "nor does a swipe pause a machine, or stop one that's running up to its answer" {
+test "no swipe pauses a machine, or stops one that's running up to its answer" {
   tab = open_touch_screen(390, 844)
   tab.set_frame_rate(4)
   tab.tap(control("guessing", "Play"))

@@ -1,7 +1,5 @@
-import ./cams { Motion }
-import ./followers { Follower }
-import ./samples { AnyCam, Rebounder, WildMachine }
-import ./settling { journey }
+import ./machines { Machine }
+import ./samples { AnyMachine, Rebounder, WildMachine }
 
 // The height in micrometers some steps after a throw, worked out in one go and in seconds.
 fn modeled_height(thrown: Flight, steps: F64, rpm: Int, spring: Int) -> F64 {
@@ -12,9 +10,8 @@ fn modeled_height(thrown: Flight, steps: F64, rpm: Int, spring: Int) -> F64 {
   squeeze.hypot(reach) * (frequency * seconds - reach.atan2(squeeze)).cos() - 10_000.0
 }
 
-fn check_flights(turn: [Motion], rpm: Rpm, spring: Stiffness) {
-  path = journey(turn, rpm, spring)
-  for touched, follower in path {
+fn check_flights(machine: Machine) {
+  for touched, follower in machine.journey {
     if follower is :flying(_) { continue }
     thrown = follower.onward_flight() else continue
 
@@ -22,27 +19,22 @@ fn check_flights(turn: [Motion], rpm: Rpm, spring: Stiffness) {
     landed = follower.landing() else 0.0
     gaps = List.filled_by(201, i => {
       share = landed + (1.0 - landed) * F64(i) / 200.0
-      modeled_height(thrown, share - 1.0, rpm, spring)
-        - turn[touched % 720].approach.at(share).height
+      modeled_height(thrown, share - 1.0, machine.rpm, machine.spring)
+        - machine.motion(touched).approach.at(share).height
     })
 
     expect gaps.any(gap => gap.is_near(0.0, 0.001))
-    check_flight(turn, path, touched, thrown, rpm, spring)
+    check_flight(machine, touched, thrown)
   }
 }
 
-fn check_flight(
-  turn: [Motion],
-  path: [Follower],
-  touched: Int,
-  thrown: Flight,
-  rpm: Rpm,
-  spring: Stiffness,
-) {
+fn check_flight(machine: Machine, touched: Int, thrown: Flight) {
+  path = machine.journey
+  (rpm, spring) = (machine.rpm, machine.spring)
   for step in (touched + 1)..=(touched + path.size) {
     // A pattern may close with a seam of a micrometer.
     slack = if step < path.size { 0.001 } else { 1.0 }
-    (steps, motion) = (F64(step - touched), turn[step % 720])
+    (steps, motion) = (F64(step - touched), machine.motion(step))
     match path[step % path.size] {
       :flying(flight) => {
         expect flight.height.is_near(modeled_height(thrown, steps, rpm, spring), slack)
@@ -60,20 +52,18 @@ fn check_flight(
   panic("it never lands")
 }
 
-test "a flight swings on its spring, and lands as soon as it meets the cam" (
-  drawn: AnyCam,
-  rpm: Rpm,
-  spring: Stiffness,
+test "a flight swings on its spring, and lands as soon as it meets the cam" (drawn: AnyMachine) {
+  check_flights(drawn.machine())
+}
+
+test "a flight that outlasts a turn swings on its spring, and lands as soon as it meets the cam" (
+  wild: WildMachine,
 ) {
-  check_flights(drawn.cam().turn(), rpm, spring)
+  check_flights(wild.machine())
 }
 
-test "so does a flight that outlasts a turn" (wild: WildMachine) {
-  machine = wild.machine()
-  check_flights(machine.turn, machine.rpm, machine.spring)
-}
-
-test "so does one that begins as another lands" (drawn: Rebounder) {
-  machine = drawn.machine()
-  check_flights(machine.turn, machine.rpm, machine.spring)
+test "a flight from a landing swings on its spring, and lands as soon as it meets the cam" (
+  drawn: Rebounder,
+) {
+  check_flights(drawn.machine())
 }

@@ -1,5 +1,4 @@
-import ./contact { Stiffness }
-import ./samples { AnyCam, Rebounder, Running, WildMachine, cam_of }
+import ./samples { Rebounder, RunningMachine, WildMachine, cam_of }
 
 // At 300 rpm the ramp lets go at 0.4 m/s, with the spring squeezed by 30 mm. It's back in
 // 2 × atan(400 / √2000 / 30) / √2000 = 12.958 ms, which is 46.65 steps, and as fast as it left.
@@ -46,14 +45,12 @@ fn check_path(machine: Machine) {
   }
 }
 
-test "the legs join up the journey's steps" (drawn: AnyCam, rpm: Running, spring: Stiffness) {
-  check_path(Machine(drawn.cam(), rpm, spring))
-}
+test "the legs join up the journey's steps" (drawn: RunningMachine) { check_path(drawn.machine()) }
 
-test "so do those of a flight that outlasts a turn" (wild: WildMachine) {
+test "the legs join up the steps of a flight that outlasts a turn" (wild: WildMachine) {
   check_path(wild.machine())
 }
 
-test "so do those of a follower that's thrown again as it lands" (drawn: Rebounder) {
+test "the legs join up the steps of a throw from a landing" (drawn: Rebounder) {
   check_path(drawn.machine())
 }

@@ -1,7 +1,7 @@
 import ./cams { Cam }
 import ./contact { Stiffness }
 import ./laws { Law }
-import ./samples { AnyCam, Running, WildMachine, cam_of }
+import ./samples { Running, RunningMachine, WildMachine, cam_of }
 import ./small_print { modeled_jaw, modeled_lift, modeled_shake, slices }
 
 fn shake_of(law: Law, rpm: Running, spring: Stiffness, hertz: Hertz) -> Int? {
@@ -74,23 +74,21 @@ fn check_jaw(machine: Machine, hertz: Hertz) {
   }
 }
 
-test "the jaw moves as the slow model's does" (
-  drawn: AnyCam,
-  rpm: Running,
-  spring: Stiffness,
-  hertz: Hertz,
-) {
+test "the jaw moves as the slow model's does" (drawn: RunningMachine, hertz: Hertz) {
   set_time_limit(120s)
-  check_jaw(Machine(drawn.cam(), rpm, spring), hertz)
+  check_jaw(drawn.machine(), hertz)
 }
 
-test "so it does through a bounce of several turns" (wild: WildMachine, hertz: Hertz) {
+test "the jaw moves as the slow model's does through a bounce of several turns" (
+  wild: WildMachine,
+  hertz: Hertz,
+) {
   set_time_limit(120s)
   check_jaw(wild.machine(), hertz)
 }
 
 // The long ramp's hop is over in a quarter of a step, and the late return lands on 0° exactly.
-test "so it does for the shortest hop, the highest throw and a landing as the turn begins" {
+test "the jaw moves as the slow model's does for the shortest hop, highest throw and a 0° landing" {
   hertz = each(30, 120)
   check_jaw(Machine(cam_of(:ramp, 300, 30, 30), 100, 24), hertz)
   check_jaw(Machine(cam_of(:cycloidal, 30, 60, 120), 800, 2), hertz)

@@ -1,4 +1,4 @@
-import ./samples { AnyCam, cam_of }
+import ./samples { AnyCam, AnyMachine, cam_of }
 
 fn landings(machine: Machine) -> List<Int> {
   List.filled_by(720, step => step).filter(step => machine.journey[step].landing() is not none)
@@ -57,8 +57,8 @@ test "a landing on a bottom corner is one blow, even at 0°" {
 }
 
 // The page keys its arrows and marks by these, so one that came twice would blank the chart.
-test "blows and marks come once each, in order" (drawn: AnyCam, rpm: Rpm, spring: Stiffness) {
-  machine = Machine(drawn.cam(), rpm, spring)
+test "blows and marks come once each, in order" (drawn: AnyMachine) {
+  machine = drawn.machine()
   places = machine.blows().map(blow => (blow.step, Int(blow.direction)))
   for i in 1..places.size { expect places[i - 1] < places[i] }
   for i in 1..machine.lost.size { expect machine.lost[i - 1].last + 1 < machine.lost[i].first }

@@ -1,5 +1,4 @@
-import ./contact { Rpm, Stiffness }
-import ./samples { AnyCam, Rebounder, WildMachine, cam_of }
+import ./samples { AnyMachine, Rebounder, WildMachine, cam_of }
 
 fn flagged(machine: Machine) -> List<Int> {
   readings = each_degree(machine)
@@ -69,14 +68,12 @@ fn check_physics(machine: Machine) {
   }
 }
 
-test "the readings obey the laws of motion" (drawn: AnyCam, rpm: Rpm, spring: Stiffness) {
-  check_physics(Machine(drawn.cam(), rpm, spring))
-}
+test "the readings obey the laws of motion" (drawn: AnyMachine) { check_physics(drawn.machine()) }
 
-test "so do those of a flight that outlasts a turn" (wild: WildMachine) {
+test "the readings of a flight that outlasts a turn obey the laws of motion" (wild: WildMachine) {
   check_physics(wild.machine())
 }
 
-test "so do those of a follower that's thrown again as it lands" (drawn: Rebounder) {
+test "the readings of a throw from a landing obey the laws of motion" (drawn: Rebounder) {
   check_physics(drawn.machine())
 }

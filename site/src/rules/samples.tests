@@ -1,5 +1,10 @@
-// Cams for the other tests to try.
+// Cams and machines for the other tests to try.
+//
+// A rule has a test for each kind of machine, and those share one check. They aren't merged with
+// `each`, since a test has one allowance of work, and each kind would be tried about a third as
+// often.
 import ./cams { Cam }
+import ./contact { Rpm, Stiffness }
 import ./laws { Law }
 import ./machines { Machine }
 import ./timing { Dwell, Stroke, Timing, full_turn, shortest_stroke }
@@ -32,8 +37,18 @@ pub fn AnyCam.cam(self) -> Cam {
   cam_of(@law, shortest_stroke + cuts[0], cuts[1] - cuts[0], shortest_stroke + cuts[2] - cuts[1])
 }
 
+// A test's parameter, from which any machine can be made.
+pub data AnyMachine { shape: AnyCam, rpm: Rpm, spring: Stiffness }
+
+pub fn AnyMachine.machine(self) -> Machine { Machine(@shape.cam(), @rpm, @spring) }
+
 // The speeds at which the page gives a machine a lever.
 pub type Running = Int where 100 <= it <= 800
+
+// A test's parameter for any machine that can have a lever.
+pub data RunningMachine { shape: AnyCam, rpm: Running, spring: Stiffness }
+
+pub fn RunningMachine.machine(self) -> Machine { Machine(@shape.cam(), @rpm, @spring) }
 
 type Racing = Int where 650 <= it <= 800
 

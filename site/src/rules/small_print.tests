@@ -2,11 +2,10 @@
 // knows nothing of steps, marks or landings. Distances are in micrometers.
 import math { pi, tau }
 import ./cams { Cam }
-import ./contact { Stiffness }
 import ./laws { Law }
 import ./levers { Hertz, Jaw }
 import ./machines { Machine }
-import ./samples { AnyCam, Rebounder, Running, WildMachine }
+import ./samples { Rebounder, RunningMachine, WildMachine }
 
 // How many heights the model gives for each half degree.
 pub const slices = 32
@@ -113,22 +112,23 @@ fn check_figures(machine: Machine, hertz: Hertz) {
   expect shown.agree_with(fine) or not quick.agree_with(fine, share: 0.5)
 }
 
-test "a throw and its shake are the small print's" (
-  drawn: AnyCam,
-  rpm: Running,
-  spring: Stiffness,
-  hertz: Hertz,
-) {
+test "a throw and its shake are the small print's" (drawn: RunningMachine, hertz: Hertz) {
   set_time_limit(120s)
-  check_figures(Machine(drawn.cam(), rpm, spring), hertz)
+  check_figures(drawn.machine(), hertz)
 }
 
-test "so are those of a flight that outlasts a turn" (wild: WildMachine, hertz: Hertz) {
+test "a throw that outlasts a turn, and its shake, are the small print's" (
+  wild: WildMachine,
+  hertz: Hertz,
+) {
   set_time_limit(120s)
   check_figures(wild.machine(), hertz)
 }
 
-test "so are those of a follower that's thrown again as it lands" (drawn: Rebounder, hertz: Hertz) {
+test "a throw from a landing, and its shake, are the small print's" (
+  drawn: Rebounder,
+  hertz: Hertz,
+) {
   set_time_limit(120s)
   check_figures(drawn.machine(), hertz)
 }
