@@ -177,12 +177,6 @@ pub fn peak_load(turn: [Motion], rpm: Rpm, spring: Stiffness) -> Peak {
   claim (result == :impact) == (has_corner or pulls_anywhere(turn, rpm, spring))
   claim if result is :finite(most) {
     every motion in turn {
-      force(motion, rpm, spring) is :finite(felt) and felt.before <= most and felt.after <= most
-    }
-  }
-
-  claim if result is :finite(most) {
-    every motion in turn {
       greater_load(motion, rpm, spring) is some(felt) and felt <= most
     }
   }

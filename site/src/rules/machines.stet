@@ -33,14 +33,6 @@ pub fn Machine.new(cam: Cam, rpm: Rpm, spring: Stiffness) -> Machine {
   Machine { cam, rpm, spring, turn, lost, journey }
 }
 
-pub fn Machine.jump_speed(self) -> Rpm? {
-  claim every rpm in 1..=contact.top_speed {
-    contact.pulls_anywhere(@turn, rpm, @spring) == (result is some(lowest) and rpm >= lowest)
-  }
-
-  contact.jump_speed(@turn, @spring)
-}
-
 pub fn Machine.peak_load(self) -> Peak {
   spec has_corner = any motion in @turn { motion.acceleration is :impact(_) }
   claim (result == :impact) == (has_corner or not @lost.is_empty())

@@ -6,7 +6,7 @@ fn landings(machine: Machine) -> List<Int> {
 
 test "the follower first leaves the cam at the jump speed" (drawn: AnyCam, spring: Stiffness) {
   cam = drawn.cam()
-  lowest = Machine(cam, 1, spring).jump_speed() else return
+  lowest = contact.jump_speed(cam.turn(), spring) else return
   expect Machine(cam, lowest, spring).journey.any(follower => follower.came_by_air())
   if lowest > 1 {
     expect Machine(cam, lowest - 1, spring).journey.all(follower => follower is :riding)
