@@ -7,12 +7,12 @@ import ../parts/test_bench { TestBench }
 import ../rules/cams
 import ../rules/contact { Rpm, Stiffness, usual_spring }
 import ../rules/machines { Machine }
-import ../rules/order { Goal, wanted_rpm }
+import ../rules/fast_order { FastGoal, fast_rpm }
 
 // This isn't the reader's cam from above, so the puzzle always starts unsolved. The next chapter
 // can copy it.
 pub var cam = cams.usual
-pub var rpm: Rpm = wanted_rpm
+pub var rpm: Rpm = fast_rpm
 pub var spring: Stiffness = usual_spring
 
 pub view Challenge() {
@@ -23,7 +23,7 @@ pub view Challenge() {
     <div class="prose">
       <h2>"Your turn"</h2>
       <p>
-        "Sales has promised a customer {wanted_rpm} packs a minute, and the standard cam can't do it. "
+        "Sales has promised a customer {fast_rpm} packs a minute, and the standard cam can't do it. "
         "The seal needs its hold, the conveyor needs its rest, and the bearings can take only so "
         "much. No spring alone will save you. Make it work."
       </p>
@@ -40,7 +40,7 @@ pub view Challenge() {
         <LawPicker chosen={@cam.law} on.pick={@cam.law = value}/>
         <button
           class="ghost end"
-          on.click={(@cam, @rpm, @spring) = (cams.usual, wanted_rpm, usual_spring)}
+          on.click={(@cam, @rpm, @spring) = (cams.usual, fast_rpm, usual_spring)}
         >
           "Start over"
         </button>
@@ -58,8 +58,8 @@ pub view Challenge() {
 }
 
 view Goals(machine: Machine) {
-  <Checklist is_filled={order.is_filled(machine)}>
-    for goal in Goal.all {
+  <Checklist is_filled={fast_order.is_filled(machine)}>
+    for goal in FastGoal.all {
       <Check is_met={goal.is_met(machine)}>{goal.label()}</Check>
     }
   </Checklist>

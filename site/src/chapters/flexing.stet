@@ -7,7 +7,7 @@ import ../parts/controls { LawPicker, LeverSlider, SpeedSlider, SpringSlider, Ti
 import ../parts/test_bench { TestBench }
 import ../rules/cams { Cam }
 import ../rules/contact { Rpm, Stiffness, usual_spring }
-import ../rules/film_order { Inspection, tried_levers }
+import ../rules/film_order { Inspection, film_rpm, tried_levers }
 import ../rules/levers { Hertz, Jaw, usual_lever }
 import ../rules/machines { Machine }
 import ../rules/timing
@@ -50,7 +50,7 @@ pub view Flexing() {
         "is the " <dfn>"shake"</dfn> ". Try each law, and then slide the lever from soft to stiff."
       </p>
       <p>
-        "Then there's a second order to fill. It's only {film_order.wanted_rpm} packs a minute, but the "
+        "Then there's a second order to fill. It's only {film_rpm} packs a minute, but the "
         "film is delicate. No two levers are alike, and one can be lucky, so this customer tries "
         "three, and goes by the worst."
       </p>

@@ -1,10 +1,10 @@
 // The second order, for a delicate film, and whether a machine fills it.
 import ./contact
+import ./fast_order { FastGoal }
 import ./levers { Hertz, Jaw }
 import ./machines { Machine }
-import ./order
 
-pub const wanted_rpm = 450
+pub const film_rpm = 450
 
 // In micrometers, which is how finely a shake is shown.
 const most_shake = 70
@@ -24,25 +24,25 @@ pub fn Inspection.new(machine: Machine) -> Inspection {
 
 spec fn shake_on(machine: Machine, hertz: Hertz) -> Int? { Jaw(machine, hertz).shake() }
 
-pub type Goal = speed | as_before(order.Goal) | shake
+pub type FilmGoal = speed | as_before(FastGoal) | shake
 
-pub const goals: List<Goal> = [
+pub const goals: List<FilmGoal> = [
   :speed, :as_before(:hold), :as_before(:rest), :as_before(:contact), :as_before(:load), :shake,
 ]
 
-pub fn Goal.label(self) -> Text {
+pub fn FilmGoal.label(self) -> Text {
   match self {
-    :speed => "{wanted_rpm} rpm or more"
+    :speed => "{film_rpm} rpm or more"
     :as_before(goal) => goal.label()
     :shake => "Shakes {(F64(most_shake) / 1000.0).to_fixed(3)} mm or less"
   }
 }
 
 // What the customer asked for, with the numbers written out.
-spec fn is_as_ordered(goal: Goal, machine: Machine) -> Bool {
+spec fn is_as_ordered(goal: FilmGoal, machine: Machine) -> Bool {
   match goal {
     :speed => machine.rpm >= 450
-    :as_before(earlier) => order.is_as_ordered(earlier, machine)
+    :as_before(earlier) => fast_order.is_as_ordered(earlier, machine)
     :shake => is_steady(machine, 70) and is_steady(machine, 80) and is_steady(machine, 90)
   }
 }
@@ -51,19 +51,19 @@ spec fn is_steady(machine: Machine, hertz: Hertz) -> Bool {
   shake_on(machine, hertz) is some(shake) and shake <= 70
 }
 
-pub fn Inspection.meets(self, goal: Goal) -> Bool {
+pub fn Inspection.meets(self, goal: FilmGoal) -> Bool {
   claim result == is_as_ordered(goal, @machine)
 
   match goal {
-    :speed => @machine.rpm >= wanted_rpm
+    :speed => @machine.rpm >= film_rpm
     :as_before(earlier) => earlier.is_met(@machine)
     :shake => @shakes.all(shake => shake is some(distance) and distance <= most_shake)
   }
 }
 
 pub fn Inspection.is_filled(self) -> Bool {
-  spec is_as_before = every goal: order.Goal {
-    goal == :speed or order.is_as_ordered(goal, @machine)
+  spec is_as_before = every goal: FastGoal {
+    goal == :speed or fast_order.is_as_ordered(goal, @machine)
   }
 
   claim result == (@machine.rpm >= 450 and is_as_before and is_as_ordered(:shake, @machine))

@@ -5,7 +5,7 @@ fn inspect(law: Law, rise: Int, hold: Int, fall: Int, spring: Int, rpm: Int) -> 
   Inspection(Machine(cam_of(law, rise, hold, fall), rpm, spring))
 }
 
-fn unmet(inspection: Inspection) -> List<Goal> {
+fn unmet(inspection: Inspection) -> List<FilmGoal> {
   missed = goals.filter(goal => not inspection.meets(goal))
   expect inspection.is_filled() == missed.is_empty()
   missed

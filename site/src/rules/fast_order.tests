@@ -1,7 +1,9 @@
 import ./laws { Law }
 import ./samples { cam_of }
 
-fn unmet(machine: Machine) -> List<Goal> { Goal.all.filter(goal => not goal.is_met(machine)) }
+fn unmet(machine: Machine) -> List<FastGoal> {
+  FastGoal.all.filter(goal => not goal.is_met(machine))
+}
 
 test "no spring alone fills the order, whatever the law" {
   for law in Law.all {

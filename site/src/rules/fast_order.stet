@@ -1,17 +1,17 @@
-// The first puzzle: a customer's order, and whether a machine fills it.
+// The first order, for a fast line, and whether a machine fills it.
 import ./contact
 import ./machines { Machine }
 
-pub const wanted_rpm = 600
+pub const fast_rpm = 600
 const least_hold = 60
 const least_rest = 40
 const most_newtons = 280
 
-pub type Goal = speed | hold | rest | contact | load
+pub type FastGoal = speed | hold | rest | contact | load
 
-pub fn Goal.label(self) -> Text {
+pub fn FastGoal.label(self) -> Text {
   match self {
-    :speed => "{wanted_rpm} rpm or more"
+    :speed => "{fast_rpm} rpm or more"
     :hold => "Holds for {least_hold}° or more"
     :rest => "Rests for {least_rest}° or more"
     :contact => "Never jumps"
@@ -20,7 +20,7 @@ pub fn Goal.label(self) -> Text {
 }
 
 // What the customer asked for, with the numbers written out.
-pub spec fn is_as_ordered(goal: Goal, machine: Machine) -> Bool {
+pub spec fn is_as_ordered(goal: FastGoal, machine: Machine) -> Bool {
   keeps_contact = not contact.pulls_anywhere(machine.turn, machine.rpm, machine.spring)
   match goal {
     :speed => machine.rpm >= 600
@@ -34,11 +34,11 @@ pub spec fn is_as_ordered(goal: Goal, machine: Machine) -> Bool {
   }
 }
 
-pub fn Goal.is_met(self, machine: Machine) -> Bool {
+pub fn FastGoal.is_met(self, machine: Machine) -> Bool {
   claim result == is_as_ordered(self, machine)
 
   match self {
-    :speed => machine.rpm >= wanted_rpm
+    :speed => machine.rpm >= fast_rpm
     :hold => machine.cam.timing.hold >= least_hold
     :rest => machine.cam.timing.rest >= least_rest
     :contact => machine.lost.is_empty()
@@ -47,7 +47,7 @@ pub fn Goal.is_met(self, machine: Machine) -> Bool {
 }
 
 pub fn is_filled(machine: Machine) -> Bool {
-  claim result == every goal: Goal { is_as_ordered(goal, machine) }
+  claim result == every goal: FastGoal { is_as_ordered(goal, machine) }
 
   // Nobody is congratulated on a cam that would hammer.
   claim if result {
@@ -55,5 +55,5 @@ pub fn is_filled(machine: Machine) -> Bool {
       and every motion in machine.turn { motion.velocity.before == motion.velocity.after }
   }
 
-  Goal.all.all(goal => goal.is_met(machine))
+  FastGoal.all.all(goal => goal.is_met(machine))
 }
