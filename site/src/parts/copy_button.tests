@@ -49,7 +49,7 @@ test "where the acceleration steps, a row has the value just after" {
     "150, 20.000, 0.0, -22.21, 75.6",
   ]
 
-  // The ticket has 9.560, give or take one. It's 9.56049, which a law's millionths make 9.5605.
+  // The height at 44° is really 9.56049 mm, which a law's millionths make 9.5605, and so 9.561.
   pick(tab, "challenge", :parabolic)
   tab.click(copy_button)
   expect copied_rows(tab, [44, 45])

@@ -39,7 +39,8 @@ fn check_path(machine: Machine) {
       time += leg.time
     }
 
-    // Each of the two lifts is rounded, and a flight may be a micrometer inside the cam.
+    // The two lifts are each rounded by half a micrometer. The rest is for a journey's seam, and
+    // for a step in which the follower is let go, where one leg is only a close fit.
     expect height.is_near(machine.follower_height((step + 1) % machine.journey.size), 2.1)
     expect time.is_near(step_time, 1e-12)
   }

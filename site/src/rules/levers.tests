@@ -8,7 +8,7 @@ fn shake_of(law: Law, rpm: Running, spring: Stiffness, hertz: Hertz) -> Int? {
   Jaw(Machine(cam_of(law, 90, 60, 120), rpm, spring), hertz).shake()
 }
 
-// The ticket has 0.336 mm for the last, give or take 2%. A fine integration gives 335.46 µm.
+// The last is close to rounding up: a fine integration gives 335.46 µm.
 test shake_of {
   :harmonic, 300, 4, 65   => 270
   :parabolic, 300, 4, 65  => 381
