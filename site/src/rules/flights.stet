@@ -1,7 +1,7 @@
 // A follower that has only its spring on it: how it's thrown, how it swings, and when it lands.
 // Distances are in micrometers, and time is in turns.
 import ./bisection { first_moment }
-import ./cams { Arc, steps_a_turn }
+import ./cams { Arc, Spot, steps_a_turn }
 import ./contact { Rpm, Stiffness, follower_kilograms, preload_squeeze }
 
 pub data Flight { height: F64, velocity: F64 }
@@ -19,18 +19,16 @@ pub fn Flight.thrown_from(arc: Arc, earliest: F64, rpm: Rpm, spring: Stiffness) 
   Flight { height: spot.height, velocity: spot.velocity }.after(1.0 - thrown, rpm, spring)
 }
 
-// The share of the coming arc at which the flight meets it, or none if it's clear at the arc's end.
-pub fn Flight.landing_on(self, arc: Arc, rpm: Rpm, spring: Stiffness) -> F64? {
-  if not @is_inside(arc, 1.0, rpm, spring) { return none }
-  first_moment(0.0, share => @is_inside(arc, share, rpm, spring))
+// The share of the coming arc at which the flight meets it, if it's inside the cam by the arc's
+// end.
+pub fn Flight.landing_on(self, arc: Arc, rpm: Rpm, spring: Stiffness) -> F64 {
+  first_moment(0.0, share => @after(share, rpm, spring).is_inside(arc.at(share)))
 }
 
 // A flight that has only just begun mustn't land by a float's rounding.
 const rounding_allowance = 1e-6
 
-fn Flight.is_inside(self, arc: Arc, share: F64, rpm: Rpm, spring: Stiffness) -> Bool {
-  @after(share, rpm, spring).height < arc.at(share).height - rounding_allowance
-}
+pub fn Flight.is_inside(self, cam: Spot) -> Bool { @height < cam.height - rounding_allowance }
 
 // How fast the follower swings on its spring, in radians a turn.
 fn swing_rate(rpm: Rpm, spring: Stiffness) -> F64 {

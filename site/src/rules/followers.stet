@@ -107,9 +107,10 @@ pub fn Follower.advanced(self, next: Motion, rpm: Rpm, spring: Stiffness) -> Fol
   }
 
   flight = @onward_flight() else return ridden_to(next, rpm, spring)
-  share = flight.landing_on(next.approach, rpm, spring)
-    else return :flying(flight.after(1.0, rpm, spring))
+  ahead = flight.after(1.0, rpm, spring)
+  if not ahead.is_inside(next.approach.at(1.0)) { return :flying(ahead) }
 
+  share = flight.landing_on(next.approach, rpm, spring)
   if not contact.is_lost(next, rpm, spring) { return :landed(share) }
   :thrown_again(share, Flight.thrown_from(next.approach, share, rpm, spring))
 }
