@@ -1,5 +1,4 @@
 import ../rules/levers { Hertz }
-import ../rules/machines { Machine }
 import ../rules/samples { RunningMachine, WildMachine }
 
 fn check_view(jaw: Jaw) {

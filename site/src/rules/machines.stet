@@ -88,10 +88,10 @@ pub fn Machine.widest_gap(self) -> Micrometers {
 pub spec fn Machine.is_jolted(self, step: Int, direction: Direction) -> Bool {
   velocity = @turn[step % 720].velocity
   has_landed = @journey[step] is :landed(_) | :thrown_again(..)
-  is_on_cam = @journey[step] is not :flying(_)
+  has_touched_cam = @journey[step] is not :flying(_)
   match direction {
-    :upward => has_landed or (is_on_cam and velocity.after > velocity.before)
-    :downward => is_on_cam and velocity.after < velocity.before
+    :upward => has_landed or (has_touched_cam and velocity.after > velocity.before)
+    :downward => has_touched_cam and velocity.after < velocity.before
   }
 }
 
